@@ -1,0 +1,54 @@
+// A sentence with its reading order. Positions count its characters from 0, without punctuation.
+
+// A character, with the punctuation that stays beside it when a column ends.
+pub data Character { glyph: Text, before: List<Text> = [], after: List<Text> = [] }
+
+pub type Sentence {
+  pub readonly characters: List<Character>,
+  pub readonly order: List<Size>,  // The positions, in the order that they're read.
+  pub readonly silent: List<Size>,
+}
+  claim accounts_for(@characters.size, @order, @silent)
+
+// Each of these holds the position that's at fault.
+pub type Mistake = out_of_range(Size) | repeated(Size) | left_out(Size)
+
+// Every character is either read once or declared silent once, and nothing else is named.
+pub spec fn accounts_for(size: Int, order: [Size], silent: [Size]) -> Bool {
+  (every at in order { at < size })
+    and (every at in silent { at < size })
+    and every at in 0..size { times(order, at) + times(silent, at) == 1 }
+}
+
+spec fn times(positions: [Size], at: Int) -> Int { positions.count(other => other == at) }
+
+pub fn Sentence.new(characters: [Character], order: [Size], silent: [Size]) -> Sentence {
+  claim succeeds == accounts_for(characters.size, order, silent)
+  claim if succeeds {
+    result.characters == characters and result.order == order and result.silent == silent
+  }
+
+  var mentions = List.filled(characters.size, 0)
+  count_mentions(edit mentions, order)
+  count_mentions(edit mentions, silent)
+  if mentions.find_where(count => count > 1) is some(at) { fail Mistake.repeated(at) }
+  if mentions.find_where(count => count < 1) is some(at) { fail Mistake.left_out(at) }
+  Sentence { characters, order, silent }
+}
+
+fn count_mentions(edit mentions: List<Int>, positions: [Size]) {
+  claim mentions.size == (old mentions).size
+  claim succeeds == every at in positions { at < mentions.size }
+  claim if succeeds {
+    every at in 0..mentions.size { mentions[at] == (old mentions)[at] + times(positions, at) }
+  }
+
+  for done, position in positions {
+    invariant every at in 0..mentions.size {
+      mentions[at] == (old mentions)[at] + times(positions[..done], at)
+    }
+
+    if position >= mentions.size { fail Mistake.out_of_range(position) }
+    mentions[position] += 1
+  }
+}
