@@ -1,0 +1,65 @@
+// The symbols that marks are printed with.
+import unicode
+
+// An optional symbol is left out of a run that's short enough to do without it, as 中 is in 上 下.
+pub data Symbol { text: Text, is_optional: Bool = false }
+
+// The symbols for long returns at one level of nesting, in the order that they're followed.
+pub type Series = List<Symbol> where it.size >= 2 and not it[0].is_optional
+
+pub data Symbols {
+  reversal: Text,
+  levels: List<Series>,  // The innermost comes first.
+  link: Text?,           // Without it, a return can't lead to a compound word.
+}
+
+pub fn Symbols.textbook() -> Symbols {
+  Symbols {
+    reversal: "レ",
+    levels: [
+      plain_series("一二三四五六七八九十"),
+      [Symbol { text: "上" }, Symbol { text: "中", is_optional: true }, Symbol { text: "下" }],
+      plain_series("甲乙丙丁戊己庚辛壬癸"),
+      plain_series("天地人"),
+    ],
+    link: none,
+  }
+}
+
+fn plain_series(glyphs: Str) -> Series { glyphs.char_list().map(c => Symbol { text: "{c}" }) }
+
+// Returns a symbol that has two meanings, which a reader couldn't tell apart. Compatibility forms
+// count as the same, since Unicode has both 一 and a return mark ㆒ that looks like it.
+pub fn Symbols.find_ambiguous(self) -> Text? {
+  var texts: List<Text> = [@reversal]
+  if @link is some(link) { texts.push(link) }
+  for series in @levels { texts.append(series.map(symbol => symbol.text)) }
+
+  var seen = Set<Text>()
+  for text in texts {
+    if not seen.add(unicode.nfkc(text)) { return text }
+  }
+
+  none
+}
+
+// Chooses the symbols for a run of `count` marks, and returns their places in the series.
+pub fn choose(series: Series, count: Size) -> List<Size> {
+  require 1 <= count <= series.size
+  claim result.size == count and result[0] == 0
+  claim every place in result { place < series.size }
+  claim every i in 1..count { result[i - 1] < result[i] }
+
+  var places = List<Size>(), spare = series.size - count
+  for place, symbol in series {
+    invariant spare >= 0 and places.size == place - (series.size - count - spare)
+    invariant place == 0 or (places.size > 0 and places[0] == 0)
+    invariant every earlier in places { earlier < place }
+    invariant every i in 1..places.size { places[i - 1] < places[i] }
+
+    if symbol.is_optional and spare > 0 { spare -= 1 } else { places.push(place) }
+  }
+
+  places.truncate(count)
+  places
+}
