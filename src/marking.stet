@@ -1,0 +1,58 @@
+// Derives the marks for a sentence from its reading order.
+import ./levels
+import ./marks { Mark, Numeral, follow }
+import ./returns { Return, Run }
+import ./sentence { Sentence }
+import ./symbols { Symbols }
+
+// Only `derive` makes one, so nothing can be drawn with marks that read wrongly.
+pub type Marked {
+  pub readonly sentence: Sentence,
+  pub readonly marks: List<Mark>,  // One for each character.
+  pub readonly returns: List<Return>,
+}
+  claim follow(@marks) == @sentence.order
+
+// Why the marks can't express an order.
+pub type Refusal =
+  | crossing(returns.Crossing)
+  | no_link(Return)
+  | no_series(run: Run, lowest_level: Size)
+
+pub fn derive(sentence: Sentence, supplied: Symbols) -> Marked {
+  claim if succeeds { result.sentence == sentence }
+
+  found = returns.find(sentence) catch crossing { fail Refusal.crossing(crossing) }
+  var marks = List.filled(sentence.characters.size, Mark {})
+  for at in sentence.silent { marks[at].is_silent = true }
+  for back in found {
+    if back.word_size > 1 and supplied.link is none { fail Refusal.no_link(back) }
+    marks[back.to].is_reversed = back.is_reversal
+    for at in back.to..back.to + back.word_size - 1 { marks[at].is_linked = true }
+  }
+
+  add_numerals(edit marks, returns.runs(found), supplied.levels)
+  if follow(marks) != sentence.order { panic("the derived marks don't give the reading order") }
+  Marked { sentence, marks, returns: found }
+}
+
+fn add_numerals(edit marks: List<Mark>, runs: [Run], series: [symbols.Series]) {
+  assigned = levels.assign(runs, series) catch e { fail Refusal.no_series(runs[e.run], e.lowest) }
+  for index, run in runs {
+    level = assigned[index]
+    for step, place in symbols.choose(series[level], run.size) {
+      marks[run[step]].numeral = Numeral { level, place }
+    }
+  }
+}
+
+// The symbols that are printed below a character on its left, from the top: 一 and then レ.
+pub fn printed(mark: Mark, supplied: Symbols) -> List<Text> {
+  var texts = List<Text>()
+  if mark.numeral is some(numeral) {
+    texts.push(supplied.levels[numeral.level][numeral.place].text)
+  }
+
+  if mark.is_reversed { texts.push(supplied.reversal) }
+  texts
+}

@@ -1,0 +1,59 @@
+import ./samples { sample }
+
+// Writes each character with its marks in brackets, and a hyphen for a link.
+fn notation(text: Str, order: [Int], supplied: Symbols) -> Text {
+  marked = derive(sample(text, order), supplied)
+  var written = ""
+  for at, mark in marked.marks {
+    written.add(marked.sentence.characters[at].glyph)
+    texts = printed(mark, supplied)
+    if not texts.is_empty() { written.add("[{texts.join("")}]") }
+    if mark.is_linked { written.add("-") }
+  }
+
+  written
+}
+
+fn textbook(text: Str, order: [Int]) -> Text { notation(text, order, Symbols.textbook()) }
+
+fn with_link(text: Str, order: [Int]) -> Text {
+  notation(text, order, Symbols { ..Symbols.textbook(), link: "-" })
+}
+
+test "well-known sentences get the marks that textbooks print" {
+  expect textbook("学而時習之", [1, 3, 5, 4]) == "学而時習[レ]之"
+  expect textbook("一寸光陰不可軽", [1, 2, 3, 4, 7, 6, 5]) == "一寸光陰不[レ]可[レ]軽"
+  expect textbook("青取之於藍而青於藍", [1, 3, 5, 2, 9, 7]) == "青取[二]之於藍[一]而青[二]於藍[一]"
+  expect textbook("不入虎穴不得虎子", [3, 4, 2, 1, 7, 8, 6, 5])
+    == "不[レ]入[二]虎穴[一]不[レ]得[二]虎子[一]"
+  expect textbook("従心所欲", [2, 4, 3, 1]) == "従[二]心所[一レ]欲"
+  expect textbook("不為児孫買美田", [3, 4, 2, 6, 7, 5, 1]) == "不[下]為[二]児孫[一]買[中]美田[上]"
+  expect textbook("勿以悪小而為之", [3, 4, 2, 7, 6, 1]) == "勿[下]以[二]悪小[一]而為[上レ]之"
+  expect textbook("使人知其意", [2, 4, 5, 3, 1]) == "使[三]人知[二]其意[一]"
+}
+
+test "a series that waits behind a reversal encloses what's read before that reversal" {
+  order = [2, 5, 6, 4, 3, 9, 10, 14, 15, 12, 11, 8, 1]
+  expect textbook("知我不羞小節而恥功名不顕于天下也", order)
+    == "知[下]我不[レ]羞[二]小節[一]而恥[中]功名不[上レ]顕[二]于天下[一]也"
+}
+
+test "a return to a compound word needs a link" {
+  order = [1, 2, 5, 6, 3, 4]
+  expect with_link("吾日三省吾身", order) == "吾日三[二]-省吾身[一]"
+  expect with_link("不三省吾身", [4, 5, 2, 3, 1]) == "不[三]三[二]-省吾身[一]"
+  expect textbook("吾日三省吾身", order) fails Refusal.no_link(Return { to: 2, word_size: 2, .. })
+}
+
+test "all four series nest, and a fifth level is refused" {
+  expect textbook("abcdefghi", [5, 6, 4, 7, 3, 8, 2, 9, 1])
+    == "a[地]b[乙]c[下]d[二]ef[一]g[上]h[甲]i[天]"
+  expect textbook("abcdefghijk", [6, 7, 5, 8, 4, 9, 3, 10, 2, 11, 1]) fails Refusal.no_series(
+    [10, 0],
+    4,
+  )
+}
+
+test "crossing returns are refused" {
+  expect with_link("abcd", [3, 1, 4, 2]) fails Refusal.crossing(_)
+}
