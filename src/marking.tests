@@ -1,4 +1,4 @@
-import ./samples { sample }
+import ./samples { Move, ample_symbols, each_sentence, nested_sentence, sample }
 
 // Writes each character with its marks in brackets, and a hyphen for a link.
 fn notation(text: Str, order: [Int], supplied: Symbols) -> Text {
@@ -56,4 +56,93 @@ test "all four series nest, and a fifth level is refused" {
 
 test "crossing returns are refused" {
   expect with_link("abcd", [3, 1, 4, 2]) fails Refusal.crossing(_)
+}
+
+// The rest is a model, which shares no code with the program.
+
+// Whether nested returns can give this order. They can't if it goes back from a character to an
+// earlier one, and only later reads one between the two, unless that's part of the same word.
+fn can_nest(order: [Size], allows_compounds: Bool) -> Bool {
+  for a in 0..order.size {
+    for b in a + 1..order.size {
+      for c in b + 1..order.size {
+        if not (order[b] < order[c] < order[a]) { continue }
+        is_one_word = every i in b..c { order[i + 1] == order[i] + 1 }
+        if not (allows_compounds and is_one_word) { return false }
+      }
+    }
+  }
+
+  true
+}
+
+// A pupil, who obeys whichever mark applies, and doesn't assume that returns nest.
+type Pupil { marks: List<Mark>, order: List<Size> = [], long_returns: List<LongReturn> = [] }
+
+data LongReturn { from: Size, to: Size, level: Size }
+
+fn Pupil.read_from(edit self, start: Size) {
+  var end = start
+  while @marks[end].is_linked { end += 1 }
+  for at in start..=end { @order.push(at) }
+
+  if start > 0 and @marks[start - 1].is_reversed { return @read_from(start - 1) }
+  some(here) = @marks[start].numeral else return
+  for at in reverse 0..start {
+    if @marks[at].numeral is some(there)
+        and there.level == here.level
+        and there.place > here.place
+        and not @order.has(at) {
+      @long_returns.push(LongReturn { from: start, to: at, level: here.level })
+      return @read_from(at)
+    }
+  }
+}
+
+fn expect_rules_hold(sentence: Sentence, marks: [Mark]) {
+  var pupil = Pupil { marks }
+  for at, mark in marks {
+    is_deferred = mark.is_reversed or (mark.numeral is some(numeral) and numeral.place > 0)
+    continues_word = at > 0 and marks[at - 1].is_linked
+    if not (sentence.silent.has(at) or is_deferred or continues_word) { pupil.read_from(at) }
+  }
+
+  expect pupil.order == sentence.order
+  for at in sentence.silent { expect marks[at] == Mark { is_silent: true } }
+  for outer in pupil.long_returns {
+    for inner in pupil.long_returns {
+      if inner != outer and outer.to <= inner.to and inner.from <= outer.from {
+        expect outer.level > inner.level
+      }
+    }
+  }
+}
+
+test "every order of up to 7 characters is marked rightly, or can't be" {
+  set_time_limit(120s)
+  allows_compounds = each(false, true)
+  var supplied = ample_symbols(7)
+  if not allows_compounds { supplied.link = none }
+  each_sentence(each(0..=7), sentence => {
+    if can_nest(sentence.order, allows_compounds) {
+      expect_rules_hold(sentence, derive(sentence, supplied).marks)
+    } else {
+      expect derive(sentence, supplied) fails Refusal.crossing(_) | Refusal.no_link(_)
+    }
+  })
+}
+
+test "long nested orders are marked rightly" (moves: List<Move>) {
+  sentence = nested_sentence(moves)
+  expect_rules_hold(sentence, derive(sentence, ample_symbols(moves.size)).marks)
+}
+
+test "the textbook's symbols are enough for any nested order of 7 characters" {
+  set_time_limit(120s)
+  supplied = Symbols { ..Symbols.textbook(), link: "-" }
+  each_sentence(7, sentence => {
+    if can_nest(sentence.order, true) {
+      expect_rules_hold(sentence, derive(sentence, supplied).marks)
+    }
+  })
 }

@@ -1,5 +1,6 @@
 // Sentences for the tests of several modules.
 import ./sentence { Character, Sentence }
+import ./symbols { Series, Symbol, Symbols }
 
 // `order` counts from 1, as an editor does. The characters that it leaves out are silent.
 pub fn sample(text: Str, order: [Int]) -> Sentence {
@@ -11,4 +12,55 @@ pub fn sample(text: Str, order: [Int]) -> Sentence {
   }
 
   Sentence(characters, positions, silent) catch _ { panic("a sample's order is valid") }
+}
+
+// Visits every way to read some of `size` characters in some order, with the rest silent.
+pub fn each_sentence(size: Size, visit: fn(Sentence)) {
+  var orders: List<List<Int>> = [[]]
+  while orders.pop() is some(order) {
+    visit(sample("字".repeat(size), order))
+    for number in 1..=size {
+      if not order.has(number) { orders.push(order + [number]) }
+    }
+  }
+}
+
+pub type Move = read_next | skip | keep_silent | go_back | go_back_to_pair
+
+// Acts out a reader's moves, which gives a long order whose returns nest.
+pub fn nested_sentence(moves: [Move]) -> Sentence {
+  var order = List<Int>(), skipped = List<Int>(), size = 0
+  for move in moves {
+    match move {
+      :read_next => {
+        size += 1
+        order.push(size)
+      }
+      :skip => {
+        size += 1
+        skipped.push(size)
+      }
+      :keep_silent => size += 1
+      :go_back => if skipped.pop() is some(number) { order.push(number) }
+      :go_back_to_pair => if skipped.pop() is some(number) {
+        if skipped.last() == number - 1 {
+          _ = skipped.pop()
+          order.push(number - 1)
+        }
+
+        order.push(number)
+      }
+    }
+  }
+
+  sample("字".repeat(size), order + skipped.reversed())
+}
+
+// Enough series, and long enough ones, for any sentence of `count` characters.
+pub fn ample_symbols(count: Size) -> Symbols {
+  levels = List.filled_by(count, level => {
+    Series(List.filled_by(max(count, 2), place => Symbol { text: "{level}.{place}" }))
+  })
+
+  Symbols { reversal: "レ", levels, link: "-" }
 }
