@@ -1,0 +1,46 @@
+// Reads the editor's file as lines of the form "key: value".
+import unicode
+
+pub type Key = title | reversal | link | level | text | order | silent
+pub data Field { line: Int, key: Key, value: Text }
+
+// Something that the editor has to put right. Lines count from 1.
+pub data Problem { line: Int, message: Text }
+
+pub fn Field.problem(self, message: Str) -> Problem { Problem { line: @line, message } }
+
+// Skips blank lines, and comments that begin with #.
+pub fn parse(input: [u8]) -> List<Field> {
+  var fields = List<Field>(), line = 0
+  for bytes in input.split('\n') {
+    line += 1
+    decoded = bytes.utf8() else fail Problem { line, message: "the line isn't UTF-8" }
+    content = unicode.trim(decoded.trim_prefix("\u{feff}"))
+    if content.is_empty() or content.starts_with("#") { continue }
+    fields.push(parse_field(line, content))
+  }
+
+  fields
+}
+
+fn parse_field(line: Int, content: Str) -> Field {
+  if content.char_list().first_where(c => is_unprintable(c)) is some(c) {
+    fail Problem { line, message: "U+{Int(c).hex(4).upper_ascii()} can't be printed" }
+  }
+
+  // A Japanese keyboard gives the full-width colon.
+  (name, rest) = unicode.split_prefix_where(content, c => c != ':' and c != '：')
+  key = Key.from_name(unicode.trim(name)) else fail unknown_key(line)
+  value = rest.strip_prefix(":") else rest.strip_prefix("：") else fail unknown_key(line)
+  Field { line, key, value: unicode.trim(value) }
+}
+
+fn unknown_key(line: Int) -> Problem {
+  keys = Key.all.map(key => "{key.name}:").join(" ")
+  Problem { line, message: "a line has to begin with one of {keys}" }
+}
+
+// SVG can't hold most of these, and the rest are invisible, so they'd throw the editor's count off.
+fn is_unprintable(c: Char) -> Bool {
+  c != '\t' and (unicode.category(c) is :control | :format or c is '\u{fffe}' | '\u{ffff}')
+}
