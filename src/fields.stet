@@ -5,7 +5,7 @@ pub type Key = title | reversal | link | level | text | order | silent
 pub data Field { line: Int, key: Key, value: Text }
 
 // Something that the editor has to put right. Lines count from 1.
-pub data Problem { line: Int, message: Text }
+pub data Problem { line: Int? = none, message: Text }
 
 pub fn Field.problem(self, message: Str) -> Problem { Problem { line: @line, message } }
 

@@ -52,3 +52,6 @@ fn count_mentions(edit mentions: List<Int>, positions: [Size]) {
     mentions[position] += 1
   }
 }
+
+// Names a character for the editor, who counts from 1.
+pub fn name(characters: [Character], at: Size) -> Text { "{characters[at].glyph} ({at + 1})" }

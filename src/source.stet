@@ -1,0 +1,137 @@
+// Turns the fields of the editor's file into symbols and sentences.
+import unicode
+import ./characters
+import ./fields { Field, Key, Problem }
+import ./sentence { Character, Sentence }
+import ./symbols { Series, Symbol, Symbols }
+
+// The fields before the first text are settings, which hold for the whole page.
+pub data Source { title: Text?, symbols: Symbols, entries: List<Entry> }
+
+// `line` is where the sentence's order is given.
+pub data Entry { line: Int, sentence: Sentence }
+
+pub fn parse(input: [u8]) -> Source {
+  var settings = List<Field>(), blocks = List<List<Field>>()
+  for field in fields.parse(input) {
+    match field.key {
+      :title | :reversal | :link | :level => {
+        if not blocks.is_empty() {
+          fail field.problem("{field.key.name}: has to come before the first text:")
+        }
+
+        settings.push(field)
+      }
+      :text => blocks.push([field])
+      :order | :silent => {
+        edit block =
+          blocks.last() else fail field.problem("{field.key.name}: has to follow a text:")
+        block.push(field)
+      }
+    }
+  }
+
+  if blocks.is_empty() {
+    fail Problem { message: "there's no text: line in the input" }
+  }
+
+  Source {
+    title: find_once(settings, :title)?.value,
+    symbols: parse_symbols(settings),
+    entries: blocks.map(block => parse_entry(block)),
+  }
+}
+
+fn find_once(block: [Field], key: Key) -> Field? {
+  found = block.filter(field => field.key == key)
+  if found.get(1) is some(second) { fail second.problem("{key.name}: is given twice") }
+  found.first()
+}
+
+fn parse_symbols(settings: [Field]) -> Symbols {
+  var chosen = Symbols.textbook()
+  if find_once(settings, :reversal) is some(field) { chosen.reversal = parse_symbol(field) }
+  if find_once(settings, :link) is some(field) { chosen.link = parse_symbol(field) }
+  levels = settings.filter(field => field.key == :level).map(field => parse_series(field))
+  if not levels.is_empty() { chosen.levels = levels }
+
+  if chosen.find_ambiguous() is some(symbol) {
+    fail Problem { message: "the symbol {symbol} would have two meanings" }
+  }
+
+  chosen
+}
+
+fn parse_symbol(field: Field) -> Text {
+  [symbol] =
+    unicode.words(field.value) else fail field.problem("{field.key.name}: takes one symbol")
+  symbol
+}
+
+fn parse_series(field: Field) -> Series {
+  listed = unicode.words(field.value).map(word => {
+    inside = between(word, "(", ")") else between(word, "（", "）")
+    Symbol { text: inside else word, is_optional: inside is not none }
+  })
+
+  Series.of(listed) else fail field.problem(
+    "level: takes two or more symbols with spaces between them, and the first can't be optional"
+  )
+}
+
+fn between(word: Str, open: Str, close: Str) -> Str? {
+  inside = try (try word.strip_prefix(open)).strip_suffix(close)
+  if inside.is_empty() { none } else { inside }
+}
+
+// A block is a text, and the fields that follow it.
+fn parse_entry(block: [Field]) -> Entry {
+  text = characters.split(block[0].value)
+  if text.is_empty() { fail block[0].problem("the text has no characters") }
+  order_field = find_once(block, :order) else fail block[0].problem("the text has no order:")
+
+  var places = Map<Text, List<Size>>()
+  for at, character in text { places.get_or_insert(character.glyph, []).push(at) }
+  order = parse_positions(order_field, text.size, places)
+  var silent = List<Size>()
+  if find_once(block, :silent) is some(field) { silent = parse_positions(field, text.size, places) }
+
+  checked = Sentence(text, order, silent) catch mistake {
+    fail order_field.problem(match mistake {
+      :left_out(at) => "{sentence.name(text, at)} is neither read nor silent"
+      :repeated(at) => "{sentence.name(text, at)} is named more than once in order: and silent:"
+      :out_of_range(_) => panic("each position was checked as it was read")
+    })
+  }
+
+  Entry { line: order_field.line, sentence: checked }
+}
+
+// Each word is a number, counting from 1, or a character that the text has just once.
+fn parse_positions(field: Field, size: Size, places: Map<Text, List<Size>>) -> List<Size> {
+  unicode.words(field.value).map(word => {
+    if parse_number(word) is some(number) {
+      if not (1 <= number <= size) {
+        fail field.problem("there's no character {word}, as they're numbered 1 to {size}")
+      }
+
+      return Size(number - 1)
+    }
+
+    found = places.get(word)
+      else fail field.problem("{word} is neither a number nor one character of the text")
+
+    [only] = found else {
+      numbers = found.map(at => "{at + 1}").join(" or ")
+      fail field.problem("the text has {word} more than once, so give its number: {numbers}")
+    }
+
+    only
+  })
+}
+
+// Takes full-width digits too, but not 一 or ①, which may be characters of the text.
+fn parse_number(word: Str) -> Int? {
+  if not word.char_list().all(c => c is '0'..='9' | '０'..='９') { return none }
+  unicode.nfkc(word).to_int()
+}

@@ -1,0 +1,66 @@
+fn problem_in(input: Str) -> Text {
+  _ = parse(input) catch e {
+    return if e.line is some(line) { "{line}: {e.message}" } else { e.message }
+  }
+
+  "none"
+}
+
+test "positions are numbers or characters, and punctuation isn't counted" {
+  order = each("1 3 5 4", "学 時 之 習", "１\u{3000}時 ５ 4")
+  [entry] =
+    parse("text: 学而、時習之。\nsilent: 而\norder: {order}").entries else panic("one entry")
+  expect entry.line == 3
+  expect entry.sentence.order == [0, 2, 4, 3] and entry.sentence.silent == [1]
+}
+
+test "each text starts a sentence, and the textbook's symbols are the default" {
+  source = parse("text: 読書\norder: 2 1\ntext: 一二\norder: 二 一")
+  expect source.entries.map(entry => entry.sentence.order) == [[1, 0], [1, 0]]
+  expect source.title is none and source.symbols == Symbols.textbook()
+}
+
+test "the editor's symbols replace the textbook's" {
+  source =
+    parse("title: 論語\nreversal: v\nlink: -\nlevel: a (b) c\nlevel: i （ii）\ntext: 学\norder: 1")
+  expect source.title == "論語"
+  expect source.symbols == Symbols {
+    reversal: "v",
+    link: "-",
+    levels: [
+      [Symbol { text: "a" }, Symbol { text: "b", is_optional: true }, Symbol { text: "c" }],
+      [Symbol { text: "i" }, Symbol { text: "ii", is_optional: true }],
+    ],
+  }
+}
+
+test "a field that's missing, repeated or misplaced is reported" {
+  expect problem_in("") == "there's no text: line in the input"
+  expect problem_in("order: 1") == "1: order: has to follow a text:"
+  expect problem_in("text: 学\ntext: 習\norder: 1") == "1: the text has no order:"
+  expect problem_in("text: 。\norder:") == "1: the text has no characters"
+  expect problem_in("text: 学\norder: 1\norder: 1") == "3: order: is given twice"
+  expect problem_in("text: 学\norder: 1\nlink: -") == "3: link: has to come before the first text:"
+}
+
+test "symbols that a reader couldn't use are reported" {
+  text = "\ntext: 学\norder: 1"
+  expect problem_in("reversal: a b{text}") == "1: reversal: takes one symbol"
+  expect problem_in("reversal: 一\nlink: -{text}") == "the symbol 一 would have two meanings"
+  expect problem_in("level: a b\nlevel: c (a){text}") == "the symbol a would have two meanings"
+  expect problem_in("level: {each("一二三", "(a) b", "")}{text}").starts_with("1: level: takes two")
+}
+
+test "an order that doesn't fit its text is reported" {
+  text = "text: 不入不得\norder:"
+  expect problem_in("{text} 2 1 4") == "2: 不 (3) is neither read nor silent"
+  expect problem_in("{text} 2 1 4 3 2") == "2: 入 (2) is named more than once in order: and silent:"
+  expect problem_in("{text} 2 1 4 3\nsilent: 得")
+    == "2: 得 (4) is named more than once in order: and silent:"
+  expect problem_in("{text} 0") == "2: there's no character 0, as they're numbered 1 to 4"
+  expect problem_in("{text} 1\nsilent: 5")
+    == "3: there's no character 5, as they're numbered 1 to 4"
+  expect problem_in("{text} 入 不")
+    == "2: the text has 不 more than once, so give its number: 1 or 3"
+  expect problem_in("{text} -1") == "2: -1 is neither a number nor one character of the text"
+}
