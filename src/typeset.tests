@@ -1,0 +1,22 @@
+import ./characters
+import ./sentence { Sentence }
+
+fn whole(text: Str, order: [Size]) -> Setting {
+  marked = marking.derive(Sentence(characters.split(text), order, []), Symbols.textbook())
+  set_column(marked, Column { start: 0, end: order.size }, Symbols.textbook())
+}
+
+test "marks and a stop fit in the gap, so rows stay level across columns" {
+  expect whole("従心所欲", [0, 1, 2, 3]).centers == [20, 90, 160, 230]
+  expect whole("従心、所。欲", [1, 3, 2, 0]).centers == [20, 90, 160, 230]
+}
+
+test "brackets take room of their own" {
+  expect whole("曰「学。」而", [0, 1, 2]).centers == [20, 110, 200]
+}
+
+test "a numeral is set above a reversal, below the character and on its left" {
+  body = whole("従心所欲", [1, 3, 2, 0]).body.xml()
+  expect body.contains(`x="-15" y="193" font-size="15" fill="#1c1917">一<`)
+  expect body.contains(`x="-15" y="207" font-size="15" fill="#1c1917">レ<`)
+}
