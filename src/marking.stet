@@ -2,7 +2,7 @@
 import ./levels
 import ./marks { Mark, Numeral, follow }
 import ./returns { Return, Run }
-import ./sentence { Sentence }
+import ./sentence { Character, Sentence }
 import ./symbols { Symbols }
 
 // Only `derive` makes one, so nothing can be drawn with marks that read wrongly.
@@ -55,4 +55,25 @@ pub fn printed(mark: Mark, supplied: Symbols) -> List<Text> {
 
   if mark.is_reversed { texts.push(supplied.reversal) }
   texts
+}
+
+// Tells the editor what's in the way, and what would help.
+pub fn Refusal.explain(self, characters: [Character]) -> Text {
+  match self {
+    :crossing(crossing) => {
+      from = sentence.name(characters, crossing.from)
+      to = sentence.name(characters, crossing.to)
+      over = sentence.name(characters, crossing.over)
+      "it returns from {from} to {to} while {over} is still unread, so two returns would cross"
+    }
+    :no_link(back) => {
+      word = characters[back.to..back.to + back.word_size].map(each => each.glyph).join("")
+      "it returns to {sentence.name(characters, back.to)} and reads {word} as one word, which needs a link: symbol"
+    }
+    :no_series(run, lowest_level) => {
+      from = sentence.name(characters, run[0])
+      to = sentence.name(characters, run[run.size - 1])
+      "the way back from {from} to {to} needs a series of {run.size} symbols at level {lowest_level + 1} or later"
+    }
+  }
 }
