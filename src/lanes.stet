@@ -1,0 +1,60 @@
+// Assigns each return's guide arrow to a lane beside the text. Lane 0 is the nearest.
+import ./returns { Return }
+
+// The returns are in the order that they're made, so inner ones come first and get inner lanes.
+// One arrow can end at the character where the next starts, and those two can share a lane.
+pub fn assign(returns: [Return], size: Size) -> List<Size> {
+  require every back in returns { back.from < size }
+  claim result.size == returns.size
+
+  // Where two arrows pass the same stretch of text, the later one runs further out.
+  claim every later in 0..returns.size {
+    every earlier in 0..later {
+      if run_alongside(returns[earlier], returns[later]) { result[earlier] < result[later] }
+    }
+  }
+
+  // For the gap below each character, the first lane that's outside all the arrows so far.
+  var free = List.filled(size, Size(0)), lanes = List<Size>()
+  for done, back in returns {
+    invariant lanes.size == done and free.size == size
+    invariant every i in 0..done {
+      every gap in returns[i].to..returns[i].from { lanes[i] < free[gap] }
+    }
+
+    invariant every later in 0..done {
+      every earlier in 0..later {
+        if run_alongside(returns[earlier], returns[later]) { lanes[earlier] < lanes[later] }
+      }
+    }
+
+    lane = take_lane(edit free, back)
+
+    // Two arrows that run alongside each other both pass the gap below the lower of their tips.
+    prove every i in 0..done {
+      if run_alongside(returns[i], back) { free[max(returns[i].to, back.to)] == lane + 1 }
+    }
+
+    lanes.push(lane)
+  }
+
+  lanes
+}
+
+fn take_lane(edit free: List<Size>, back: Return) -> Size {
+  claim free.size == (old free).size
+  claim every gap in 0..free.size {
+    if back.to <= gap < back.from {
+      (old free)[gap] <= result and free[gap] == result + 1
+    } else {
+      free[gap] == (old free)[gap]
+    }
+  }
+
+  var lane = 0
+  for gap in back.to..back.from { lane = max(lane, free[gap]) }
+  for gap in back.to..back.from { free[gap] = lane + 1 }
+  lane
+}
+
+spec fn run_alongside(a: Return, b: Return) -> Bool { a.to < b.from and b.to < a.from }
