@@ -1,8 +1,9 @@
-// kaeriten [FILE] [--height N] [-o FILE]
+// kaeriten [FILE] [--edition beginner|marks] [--height N] [-o FILE]
 import cli
 import io
 import system
 import ./columns { Height }
+import ./edition { Edition }
 import ./fields { Problem }
 import ./marking
 import ./page
@@ -10,16 +11,17 @@ import ./source
 
 // Draws classical Chinese in vertical columns as SVG, with return marks for its Japanese reading.
 data Options {
-  file: cli.FileOrDash?,  // the sentences and their reading orders, or else standard input
-  height: Height = 10,    // the most characters in a column
-  out: cli.FileOrDash?,   // where to save the picture, or else standard output
+  file: cli.FileOrDash?,         // the sentences and their reading orders, or else standard input
+  edition: Edition = :beginner,  // a beginner's has numbers and guide arrows as well as marks
+  height: Height = 10,           // the most characters in a column
+  out: cli.FileOrDash?,          // where to save the picture, or else standard output
 }
 
 Options is cli.Cli {
-  file as "FILE", height as "--height N", out as "-o --out FILE"
+  file as "FILE", edition as "--edition", height as "--height N", out as "-o --out FILE"
 }
 
-fn render(input: [u8], height: Height) -> Text {
+fn render(input: [u8], format: page.Format) -> Text {
   parsed = source.parse(input)
   sentences = parsed.entries.map(entry => {
     marking.derive(entry.sentence, parsed.symbols) catch refusal {
@@ -28,7 +30,7 @@ fn render(input: [u8], height: Height) -> Text {
     }
   })
 
-  page.draw(parsed.title, sentences, parsed.symbols, height)
+  page.draw(parsed.title, sentences, parsed.symbols, format)
 }
 
 // Prints the message on standard error, with any control characters escaped, and returns the code.
@@ -46,7 +48,8 @@ fn main() -> u8 {
     if is_same { return report(2, "the picture would overwrite the input") }
   }
 
-  picture = render(input, options.height) catch problem {
+  format = page.Format { edition: options.edition, height: options.height }
+  picture = render(input, format) catch problem {
     place = if problem.line is some(line) { "line {line}: " } else { "" }
     return report(1, place + problem.message)
   }

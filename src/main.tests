@@ -30,6 +30,18 @@ test "the picture is the same from a file or a pipe, printed or saved" with scen
   })
 }
 
+test "only the beginner's edition, which is the default, has guides" with scenarios {
+  with_tool(() => {
+    beginner = run_command("in --edition beginner").stdout
+    marks = run_command("in --edition marks").stdout
+    expect run_command("in").stdout == beginner
+    expect beginner.contains(">レ<") and marks.contains(">レ<")
+    for guide in [`class="arrow"`, `class="number"`] {
+      expect beginner.contains(guide) and not marks.contains(guide)
+    }
+  })
+}
+
 test "an order that the marks can't express is reported, and nothing is drawn" with scenarios {
   with_tool(() => {
     expect run_command("-o old.svg", input: "{lesson}text: 春夏秋冬\norder: 3 1 4 2") == refusal(
@@ -69,7 +81,7 @@ test "damaged input doesn't hang or crash the program" (position: u16, new_byte:
   if new_byte is some(byte) { input[index] = byte } else { input.truncate(index) }
   _ = tasks.isolated(
     limits: tasks.Limits { cpu: :total(1s), memory: 1 << 28 },
-    () => render(input, 3).size catch Problem(_) { 0 },
+    () => render(input, page.Format { edition: :beginner, height: 3 }).size catch Problem(_) { 0 },
   )
 }
 

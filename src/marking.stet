@@ -46,15 +46,18 @@ fn add_numerals(edit marks: List<Mark>, runs: [Run], series: [symbols.Series]) {
   }
 }
 
+// `level` is none for a reversal.
+pub data Printed { text: Text, level: Size? }
+
 // The symbols that are printed below a character on its left, from the top: 一 and then レ.
-pub fn printed(mark: Mark, supplied: Symbols) -> List<Text> {
-  var texts = List<Text>()
-  if mark.numeral is some(numeral) {
-    texts.push(supplied.levels[numeral.level][numeral.place].text)
+pub fn printed(mark: Mark, supplied: Symbols) -> List<Printed> {
+  var shown = List<Printed>()
+  if mark.numeral is some(Numeral { level, place }) {
+    shown.push(Printed { text: supplied.levels[level][place].text, level })
   }
 
-  if mark.is_reversed { texts.push(supplied.reversal) }
-  texts
+  if mark.is_reversed { shown.push(Printed { text: supplied.reversal, level: none }) }
+  shown
 }
 
 // Tells the editor what's in the way, and what would help.

@@ -2,10 +2,12 @@
 import markup
 import unicode
 import ./columns { Height }
+import ./edition { Edition, ink }
 import ./glyphs { Style }
+import ./guides { Reach }
 import ./marking { Marked }
 import ./symbols { Symbols }
-import ./typeset { em, ink }
+import ./typeset
 
 const margin = 48
 const gutter = 32        // Between columns.
@@ -16,18 +18,27 @@ const fonts = "'Noto Serif CJK JP', 'Noto Serif JP', 'Hiragino Mincho ProN', 'Yu
 // Something tall to put on the page, drawn around x = 0 and from y = 0 to `bottom`.
 data Strip { role: Text, body: Html, bottom: Int, gap_before: Int = 0 }
 
-pub fn draw(title: Str?, sentences: [Marked], supplied: Symbols, height: Height) -> Text {
-  var strips = List<Strip>()
+pub data Format { edition: Edition, height: Height }
+
+pub fn draw(title: Str?, sentences: [Marked], supplied: Symbols, format: Format) -> Text {
+  // Every column gets as much room as the widest, so that they're evenly spaced.
+  var strips = List<Strip>(), widest = Reach {}
   if title is some(text) { strips.push(title_strip(text)) }
   for marked in sentences {
-    for column in columns.split(marked.marks.size, marked.returns, height) {
-      setting = typeset.set_column(marked, column, supplied)
-      gap_before = if column.start == 0 and not strips.is_empty() { sentence_gap } else { 0 }
+    split = columns.split(marked.marks.size, marked.returns, format.height)
+    var settings = split.map(column => typeset.set_column(marked, column, supplied, format.edition))
+    if format.edition is :beginner {
+      reach = guides.add(marked, split, edit settings)
+      widest = Reach { left: max(widest.left, reach.left), right: max(widest.right, reach.right) }
+    }
+
+    for index, setting in settings {
+      gap_before = if index == 0 and not strips.is_empty() { sentence_gap } else { 0 }
       strips.push(Strip { role: "column", body: setting.body, bottom: setting.bottom, gap_before })
     }
   }
 
-  compose(title else "Classical Chinese with return marks", strips).xml()
+  compose(title else "Classical Chinese with return marks", strips, widest).xml()
 }
 
 fn title_strip(title: Str) -> Strip {
@@ -41,18 +52,19 @@ fn title_strip(title: Str) -> Strip {
   strip
 }
 
-fn compose(title: Str, strips: [Strip]) -> Html {
-  width = 2 * margin - gutter + strips.sum(strip => strip.gap_before + em + gutter)
+fn compose(title: Str, strips: [Strip], reach: Reach) -> Html {
+  pitch = reach.left + reach.right + gutter
+  width = 2 * margin - gutter + strips.sum(strip => strip.gap_before + pitch)
   height = 2 * margin + (strips.map(strip => strip.bottom).max() else 0)
   var groups = List<Html>(), edge = width - margin
   for strip in strips {
     edge -= strip.gap_before
     groups.push("""
-      <g class="{strip.role}" transform="translate({edge - em / 2} {margin})">
+      <g class="{strip.role}" transform="translate({edge - reach.right} {margin})">
       {strip.body}</g>
 
       """)
-    edge -= em + gutter
+    edge -= pitch
   }
 
   """

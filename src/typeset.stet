@@ -2,13 +2,13 @@
 // its first character starts at y = 0.
 import markup
 import ./columns { Column }
+import ./edition { Edition, ink }
 import ./glyphs { Style }
 import ./marking { Marked }
 import ./marks { Mark }
 import ./symbols { Symbols }
 
 pub const em = 40
-pub const ink = "#1c1917"
 const mark_size = 15
 const gap = 30  // Between two characters there's room for two marks, as in 一レ.
 const punctuation = Style { role: "punctuation", size: em, color: ink }
@@ -19,15 +19,15 @@ pub data Setting {
   bottom: Int = 0,
 }
 
-pub fn set_column(marked: Marked, column: Column, supplied: Symbols) -> Setting {
+pub fn set_column(marked: Marked, column: Column, supplied: Symbols, edition: Edition) -> Setting {
   var setting = Setting {}
   for at in column.start..column.end {
     character = marked.sentence.characters[at]
     for text in character.before { setting.add_punctuation(text) }
-    setting.add_character(character.glyph)
+    setting.add_character(character.glyph, edition.character_color(marked.marks[at].is_silent))
 
     foot = setting.bottom
-    below_marks = setting.add_marks(marked.marks[at], supplied)
+    below_marks = setting.add_marks(marked.marks[at], supplied, edition)
     for text in character.after {
       // A stop hangs on the right, beside the marks. Anything else has to clear them.
       if glyphs.shape(text) is not :stop { setting.bottom = max(setting.bottom, below_marks) }
@@ -40,9 +40,9 @@ pub fn set_column(marked: Marked, column: Column, supplied: Symbols) -> Setting 
   setting
 }
 
-fn Setting.add_character(edit self, glyph: Str) {
+fn Setting.add_character(edit self, glyph: Str, color: Str) {
   center = @bottom + em / 2
-  @body.add(glyphs.draw(glyph, 0, center, Style { role: "character", size: em, color: ink }))
+  @body.add(glyphs.draw(glyph, 0, center, Style { role: "character", size: em, color }))
   @centers.push(center)
   @bottom += em
 }
@@ -59,11 +59,11 @@ fn Setting.add_punctuation(edit self, text: Str) {
 }
 
 // Puts the marks in the gap below the last character, and returns the y where they end.
-fn Setting.add_marks(edit self, mark: Mark, supplied: Symbols) -> Int {
-  style = Style { role: "mark", size: mark_size, color: ink }
+fn Setting.add_marks(edit self, mark: Mark, supplied: Symbols, edition: Edition) -> Int {
   var y = @bottom
-  for text in marking.printed(mark, supplied) {
-    @body.add(glyphs.draw(text, -em / 2 + 5, y + mark_size / 2 + 1, style))
+  for symbol in marking.printed(mark, supplied) {
+    style = Style { role: "mark", size: mark_size, color: edition.mark_color(symbol.level) }
+    @body.add(glyphs.draw(symbol.text, -em / 2 + 5, y + mark_size / 2 + 1, style))
     y += mark_size - 1
   }
 

@@ -3,7 +3,7 @@ import ./sentence { Sentence }
 
 fn whole(text: Str, order: [Size]) -> Setting {
   marked = marking.derive(Sentence(characters.split(text), order, []), Symbols.textbook())
-  set_column(marked, Column { start: 0, end: order.size }, Symbols.textbook())
+  set_column(marked, Column { start: 0, end: order.size }, Symbols.textbook(), :marks)
 }
 
 test "marks and a stop fit in the gap, so rows stay level across columns" {

@@ -1,0 +1,111 @@
+// Adds the beginner's guides to a sentence: on the left of each character its place in the reading
+// order, and on the right an arrow for each return.
+import markup
+import ./columns { Column }
+import ./edition { Edition, faint, ink }
+import ./lanes
+import ./marking { Marked }
+import ./returns { Return }
+import ./typeset { Setting, em }
+
+const edge = em / 2 + 5  // Guides keep this far from the column's axis.
+const first_lane = edge + 16
+const end_offset = 7  // An arrow leaves above a character's center, and arrives below it.
+const bend = 6
+const digit_width = 7
+
+// How far a column's drawing reaches on each side of its axis.
+pub data Reach { left: Int = em / 2, right: Int = em / 2 }
+
+// `settings` has one item for each of `columns`.
+pub fn add(marked: Marked, columns: [Column], edit settings: List<Setting>) -> Reach {
+  size = marked.marks.size
+  var numbers = List<Size?>.filled(size, none)
+  for step, at in marked.sentence.order { numbers[at] = step + 1 }
+  number_width = "{marked.sentence.order.size}".size * digit_width
+  badge_width = max(20, number_width + 6)
+  for index, column in columns {
+    edit setting = settings[index]
+    for at in column.start..column.end {
+      setting.body.add(badge(numbers[at], setting.centers[at - column.start], badge_width))
+    }
+  }
+
+  var reach = Reach { left: edge + badge_width }
+  lane_pitch = max(14, number_width + 4)
+  for index, lane in lanes.assign(marked.returns, size) {
+    back = marked.returns[index]
+    arrow = Arrow {
+      back,
+      x: first_lane + lane * lane_pitch,
+      color: Edition.beginner.mark_color(level_of(back, marked)),
+      label: numbers[back.to] else panic("a return leads to a character that's read"),
+    }
+
+    for spanned in column_index(columns, back.to)..=column_index(columns, back.from) {
+      arrow.draw(columns[spanned], edit settings[spanned])
+    }
+
+    reach.right = max(reach.right, arrow.x + lane_pitch / 2)
+  }
+
+  reach
+}
+
+fn column_index(columns: [Column], at: Size) -> Size {
+  columns.partition_point(column => column.end <= at)
+}
+
+fn level_of(back: Return, marked: Marked) -> Size? {
+  if back.is_reversal { none } else { marked.marks[back.to].numeral?.level }
+}
+
+// A silent character has a cross in place of a number.
+fn badge(number: Size?, y: Int, width: Int) -> Html {
+  x = -edge - width / 2
+  some(step) = number else return small_text("number", "×", x, y, faint)
+  """
+    <rect x="{x - width / 2}" y="{y - 10}" width="{width}" height="20" rx="10" fill="#efe8d8"/>
+    {small_text("number", "{step}", x, y, ink)}
+    """
+}
+
+fn small_text(role: Str, text: Str, x: Int, y: Int, color: Str) -> Html {
+  """
+    <text class="{role}" x="{x}" y="{y + 4}" font-family="sans-serif" font-size="12" fill="{color}">{text}</text>
+
+    """
+}
+
+// `label` is the number of the character that it leads to.
+data Arrow { back: Return, x: Int, color: Str, label: Size }
+
+// Draws the part that's in one column. An arrow that leaves by the top comes back in at the bottom
+// of the column before, in the same lane, with its label at both ends.
+fn Arrow.draw(self, column: Column, edit setting: Setting) {
+  var path = ""
+  if @back.from < column.end {
+    y = setting.centers[@back.from - column.start] - end_offset
+    path.add("M{edge} {y}H{@x - bend}Q{@x} {y} {@x} {y - bend}")
+  } else {
+    path.add("M{@x} {setting.bottom}")
+    setting.body.add(small_text("continued", "{@label}", @x, setting.bottom + 11, @color))
+  }
+
+  var head = ""
+  if @back.to >= column.start {
+    y = setting.centers[@back.to - column.start] + end_offset
+    path.add("V{y + bend}Q{@x} {y} {@x - bend} {y}H{edge + 5}")
+    head = "M{edge - 1} {y}l8 -4v8z"
+  } else {
+    path.add("V-6")
+    head = "M{@x} -13l4 8h-8z"
+    setting.body.add(small_text("continued", "{@label}", @x, -23, @color))
+  }
+
+  setting.body.add("""
+    <path class="arrow" d="{path}" fill="none" stroke="{@color}" stroke-width="1.6"/>
+    <path d="{head}" fill="{@color}"/>
+
+    """)
+}
