@@ -6,7 +6,7 @@ level: 一 二 三 四
 level: 上 (中) 下
 level: 甲 乙 丙 丁
 level: 天 地 人
-link: -
+link: ―
 
 text: 子曰、「学而時習之。」
 order: 子 曰 学 時 之 習

@@ -10,6 +10,7 @@ import ./symbols { Symbols }
 
 pub const em = 40
 const mark_size = 15
+const link_size = 24
 const gap = 30  // Between two characters there's room for two marks, as in 一レ.
 const punctuation = Style { role: "punctuation", size: em, color: ink }
 
@@ -69,6 +70,11 @@ fn Setting.add_marks(edit self, mark: Mark, supplied: Symbols, edition: Edition)
 
   if not mark.is_linked { return y }
   link = supplied.link else panic("words are only linked if there's a symbol for it")
-  @body.add(glyphs.draw(link, 0, @bottom + gap / 2, Style { role: "link", size: gap, color: ink }))
+  @body.add(glyphs.draw(link, 0, @bottom + gap / 2, Style {
+    role: "link",
+    size: link_size,
+    color: ink,
+  }))
+
   @bottom + gap
 }
