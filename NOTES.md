@@ -16,3 +16,22 @@
 4. My characters are printed once each and never rearranged: top to bottom, then right to left.
 5. No character drops out of the reading unless I declared it silent.
 6. Guide arrows lead where the marks do, and never overlap or cross each other.
+
+## Other rules
+- A reversal only joins two neighbors, and always does. A return over a silent character, or from a
+  compound word, is a long one. Punctuation between two characters doesn't part them.
+- Long returns that follow straight on from each other are one run, such as 一 二 三, and a reversal
+  ends a run. A character can have both kinds of mark, as in 一レ.
+- A run encloses everything that's read while one of its marks waits. So in 恥中功名不上レ顕二于天下一,
+  the run that starts at 不 takes a later series than 一 二, though it starts above them.
+- A run takes the first series that comes after all those it encloses and has enough symbols.
+- Any `level:` line replaces all the default series. No symbol may have two meanings.
+- A compound word's mark and arrows are at its first character.
+- The marks edition doesn't show which characters are silent, as textbooks don't.
+- Arrows show returns only. One that's split between columns has the number of the character that it
+  leads to at each break.
+- A column ends early, though no less than half full, if that avoids splitting a return. Both
+  editions break their columns in the same places.
+- Spaces in a text are dropped. Control characters and invisible formatting characters are refused.
+- The first mistake ends the run, and no picture is written, even for the other sentences. The
+  picture is never saved over the input file.
