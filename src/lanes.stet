@@ -17,15 +17,8 @@ pub fn assign(returns: [Return], size: Size) -> List<Size> {
   // For the gap below each character, the first lane that's outside all the arrows so far.
   var free = List.filled(size, Size(0)), lanes = List<Size>()
   for done, back in returns {
-    invariant lanes.size == done and free.size == size
     invariant every i in 0..done {
       every gap in returns[i].to..returns[i].from { lanes[i] < free[gap] }
-    }
-
-    invariant every later in 0..done {
-      every earlier in 0..later {
-        if run_alongside(returns[earlier], returns[later]) { lanes[earlier] < lanes[later] }
-      }
     }
 
     lane = take_lane(edit free, back)

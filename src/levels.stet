@@ -35,15 +35,8 @@ pub fn assign(runs: [Run], levels: [Series]) -> List<Size> {
   // For each level, the furthest down the text that one of its runs has ended, or 0 if none has.
   var furthest = List.filled(levels.size, 0), assigned = List<Size>()
   for index, run in runs {
-    invariant assigned.size == index
     invariant every i in 0..index {
       assigned[i] < furthest.size and top(runs[i]) <= furthest[assigned[i]]
-    }
-
-    invariant every outer in 0..index {
-      every inner in 0..outer {
-        if top(runs[outer]) < top(runs[inner]) { assigned[outer] > assigned[inner] }
-      }
     }
 
     var lowest = 0

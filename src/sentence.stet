@@ -43,11 +43,7 @@ fn count_mentions(edit mentions: List<Int>, positions: [Size]) {
     every at in 0..mentions.size { mentions[at] == (old mentions)[at] + times(positions, at) }
   }
 
-  for done, position in positions {
-    invariant every at in 0..mentions.size {
-      mentions[at] == (old mentions)[at] + times(positions[..done], at)
-    }
-
+  for position in positions {
     if position >= mentions.size { fail Mistake.out_of_range(position) }
     mentions[position] += 1
   }

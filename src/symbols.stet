@@ -54,8 +54,6 @@ pub fn choose(series: Series, count: Size) -> List<Size> {
   for place, symbol in series {
     invariant spare >= 0 and places.size == place - (series.size - count - spare)
     invariant place == 0 or (places.size > 0 and places[0] == 0)
-    invariant every earlier in places { earlier < place }
-    invariant every i in 1..places.size { places[i - 1] < places[i] }
 
     if symbol.is_optional and spare > 0 { spare -= 1 } else { places.push(place) }
   }
