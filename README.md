@@ -49,10 +49,12 @@ Proved:
 - A sentence is accepted exactly when each of its characters is read once or declared silent.
   Reading those lists from the file is only tested.
 - A run of long returns that goes back past the end of an earlier run gets a later series, with
-  enough symbols. Finding the runs in the order is only tested.
+  enough symbols, or the order is refused. Finding the runs, and refusing only when no series is
+  left, are only tested.
 - A sentence is divided into columns that hold each character once and in order, and none is too
   tall. Drawing them is only tested.
-- Two arrows that pass the same stretch of text are assigned different lanes.
+- Two arrows that pass the same stretch of text are assigned different lanes. Drawing them there
+  is only tested.
 
 Checked on every run: the program follows the marks that it derived, and draws nothing unless they
 give exactly the supplied order.
