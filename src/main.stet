@@ -38,18 +38,31 @@ fn report(exit_code: u8, message: Str) -> u8 {
   io.report(exit_code, "kaeriten: {system.unquoted_line(message)}")
 }
 
+// `file` describes the file that the bytes came from, if there was one.
+data Input { bytes: List<u8>, file: system.Stat? }
+
+// With no path, it reads standard input, which is a file too after `< FILE`.
+fn read_input(path: Path?) -> Input {
+  opened = if path is some(name) { io.open(name) } else { io.open_stdin() }
+  some(file) = opened else return Input { bytes: io.read_stdin(), file: none }
+  Input { bytes: file.read_all(), file: file.stat() }
+}
+
+fn Input.is_at(self, path: Path) -> Bool {
+  @file is some(file) and io.stat(path) is some(there) and file.is_same_file(there)
+}
+
 fn main() -> u8 {
   options = cli.read<Options>("kaeriten") catch e { return cli.report(e) }
-  file = options.file?.path()
   out = options.out?.path()
-  input = io.reader_or_stdin(file).read_all() catch e { return report(2, "{e}") }
-  if file is some(from) and out is some(to) {
-    is_same = io.is_same_file(from, to) catch e { return report(3, "{e}") }
+  input = read_input(options.file?.path()) catch e { return report(2, "{e}") }
+  if out is some(to) {
+    is_same = input.is_at(to) catch e { return report(3, "{e}") }
     if is_same { return report(2, "the picture would overwrite the input") }
   }
 
   format = page.Format { edition: options.edition, height: options.height }
-  picture = render(input, format) catch problem {
+  picture = render(input.bytes, format) catch problem {
     place = if problem.line is some(line) { "line {line}: " } else { "" }
     return report(1, place + problem.message)
   }

@@ -25,6 +25,21 @@ mv out printed
 expect_exit 0 "$PROGRAM" in -o saved.svg
 diff printed saved.svg
 
+# The input is kept, whether it's named or redirected, and whatever name the output has for it.
+cp in kept
+ln -s in alias
+for name in in alias; do
+  expect_exit 2 "$PROGRAM" in -o "$name"
+  expect_exit 2 "$PROGRAM" -o "$name" < in
+  expect_text err 'would overwrite the input'
+  diff in kept
+done
+
+expect_exit 0 "$PROGRAM" -o redirected.svg < in
+diff printed redirected.svg
+cat in | expect_exit 0 "$PROGRAM" /dev/stdin
+diff printed out
+
 printf 'text: 春夏秋冬\norder: 3 1 4 2\n' > crossing
 expect_exit 1 "$PROGRAM" crossing -o refused.svg
 expect_text err 'two returns would cross'
