@@ -1,6 +1,7 @@
 #!/usr/bin/env python3
 """Reads the built program's pictures as a pupil would, going only by what's printed and where."""
 import bisect
+import itertools
 import os
 import random
 import re
@@ -18,6 +19,9 @@ NUMERALS = {
     for level, series in enumerate(SERIES)
     for place, symbol in enumerate(series)
 }
+BEFORE = ["", "", "", "「", "「『"]
+AFTER = ["", "、", "。", "」", "。」", "」、", "？", "……"]
+INK, GRAY = "#1c1917", "#9a938c"
 
 
 def nested_order(size, rng):
@@ -39,11 +43,25 @@ def nested_order(size, rng):
     return order
 
 
-def draw(text, order, edition, height):
-    silent = set(range(len(text))) - set(order)
-    source = f"{SETTINGS}text: {text}\n"
-    for key, positions in ("order", order), ("silent", silent):
-        source += f"{key}: {' '.join(str(at + 1) for at in positions)}\n"
+class Sentence:
+    """A random sentence. `written` has its punctuation too, and `text` doesn't."""
+
+    def __init__(self, size, rng):
+        self.text = [chr(0x4E00 + rng.randrange(20000)) for _ in range(size)]
+        self.order = nested_order(size, rng)
+        self.silent = set(range(size)) - set(self.order)
+        self.written = "".join(
+            rng.choice(BEFORE) + glyph + rng.choice(AFTER) if rng.random() < 0.3 else glyph
+            for glyph in self.text
+        )
+
+
+def draw(title, sentences, edition, height):
+    source = SETTINGS + (f"title: {title}\n" if title else "")
+    for sentence in sentences:
+        source += f"text: {sentence.written}\n"
+        for key, positions in ("order", sentence.order), ("silent", sentence.silent):
+            source += f"{key}: {' '.join(str(at + 1) for at in positions)}\n"
     command = [os.environ["PROGRAM"], "--edition", edition, "--height", str(height)]
     done = subprocess.run(command, input=source.encode(), stdout=subprocess.PIPE, check=True)
     return ET.fromstring(done.stdout)
@@ -53,29 +71,39 @@ def numbers_in(text):
     return [int(number) for number in re.findall(r"-?\d+", text)]
 
 
+def printed(group, *roles):
+    """Returns the group's text elements that have one of these classes, from the top."""
+    found = [item for item in group.iter() if item.get("class") in roles]
+    return sorted(found, key=lambda item: int(item.get("y")))
+
+
 class Page:
     """What's printed, with the characters counted from the top right."""
 
     def __init__(self, svg):
         self.text, self.marks, self.numbers, self.arrows = [], [], [], {}
+        self.title, self.written, self.colors, self.starts = "", "", [], []
         self.arriving = {}  # For each lane, the target of the arrow that comes from further on.
-        columns = [group for group in svg if group.get("class") == "column"]
-        for column in sorted(columns, key=lambda group: -numbers_in(group.get("transform"))[0]):
-            self.read_column(column)
+        groups = [group for group in svg if group.get("class")]
+        for group in sorted(groups, key=lambda group: -numbers_in(group.get("transform"))[0]):
+            if group.get("class") == "column":
+                self.read_column(group)
+            else:
+                assert not self.starts, "the title is on the right"
+                self.title += "".join(item.text for item in printed(group, "title"))
         assert not self.arriving
 
     def read_column(self, column):
-        def printed(*roles):
-            found = [item for item in column.iter() if item.get("class") in roles]
-            return sorted((int(item.get("y")), item.text) for item in found)
-
-        start, characters = len(self.text), printed("character")
-        baselines = [y for y, _ in characters]
-        self.text += [glyph for _, glyph in characters]
+        start, characters = len(self.text), printed(column, "character")
+        baselines = [int(item.get("y")) for item in characters]
+        self.starts.append(start)
+        self.text += [item.text for item in characters]
+        self.written += "".join(item.text for item in printed(column, "character", "punctuation"))
+        self.colors += [item.get("fill") for item in characters]
         self.marks += [[] for _ in characters]
-        self.numbers += [number for _, number in printed("number")]
-        for y, symbol in printed("mark", "link"):
-            self.marks[start + bisect.bisect(baselines, y) - 1].append(symbol)
+        self.numbers += [item.text for item in printed(column, "number")]
+        for item in printed(column, "mark", "link"):
+            self.marks[start + bisect.bisect(baselines, int(item.get("y"))) - 1].append(item.text)
 
         arriving = {}
         for path in column.findall("*[@class='arrow']"):
@@ -123,20 +151,48 @@ def follow(marks, silent):
     return order, returns
 
 
-def check(size, height, rng):
-    text = [chr(0x4E00 + rng.randrange(20000)) for _ in range(size)]
-    order = nested_order(size, rng)
-    silent = set(range(size)) - set(order)
-    beginner = Page(draw("".join(text), order, "beginner", height))
-    plain = Page(draw("".join(text), order, "marks", height))
+def check_breaks(starts, sentences, returns, height):
+    """Each sentence starts a column, and a column only ends early to keep a return whole."""
+    ends = set(itertools.accumulate(len(sentence.text) for sentence in sentences))
+    splitting = {at for source, target in returns.items() for at in range(target + 1, source + 1)}
+    assert ends <= {*starts, max(ends)}
+    for start, end in zip(starts, starts[1:] + [max(ends)]):
+        assert 1 <= end - start <= height
+        if end not in ends:
+            allowed = set(range(start + (height + 1) // 2, start + height + 1))
+            assert end == max(allowed - splitting, default=start + height)
+
+
+def check(title, sizes, height, rng):
+    sentences = [Sentence(size, rng) for size in sizes]
+    text, order = [], []
+    for sentence in sentences:
+        order += [len(text) + at for at in sentence.order]
+        text += sentence.text
+    silent = set(range(len(text))) - set(order)
+
+    beginner = Page(draw(title, sentences, "beginner", height))
+    plain = Page(draw(title, sentences, "marks", height))
+    assert beginner.title == plain.title == title
     assert beginner.text == plain.text == text
+    assert beginner.written == plain.written == "".join(each.written for each in sentences)
     assert beginner.marks == plain.marks and not plain.numbers and not plain.arrows
     assert follow(plain.marks, silent) == (order, beginner.arrows)
-    steps = {at: str(step + 1) for step, at in enumerate(order)}
-    assert beginner.numbers == [steps.get(at, "×") for at in range(size)]
+
+    numbers = []
+    for sentence in sentences:
+        steps = {at: str(step + 1) for step, at in enumerate(sentence.order)}
+        numbers += [steps.get(at, "×") for at in range(len(sentence.text))]
+    assert beginner.numbers == numbers
+    assert beginner.colors == [GRAY if at in silent else INK for at in range(len(text))]
+    assert set(plain.colors) == {INK}
+
+    assert beginner.starts == plain.starts
+    check_breaks(plain.starts, sentences, beginner.arrows, height)
 
 
 rng = random.Random(1)
 for _ in range(200):
-    check(rng.randint(1, 40), rng.randint(1, 12), rng)
-check(50_000, 20, rng)  # Three times the length of the Analects, as one sentence.
+    sizes = [rng.randint(1, 40) for _ in range(rng.randint(1, 4))]
+    check(rng.choice(["", "論語", "「故事」<成語>"]), sizes, rng.randint(1, 12), rng)
+check("", [50_000], 20, rng)  # Three times the length of the Analects, as one sentence.
