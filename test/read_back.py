@@ -4,9 +4,11 @@ import bisect
 import itertools
 import os
 import random
-import re
 import subprocess
 import xml.etree.ElementTree as ET
+
+import layout
+from layout import numbers_in
 
 SERIES = ["一二三四五六七八九十", "上中下", "甲乙丙丁戊己庚辛壬癸", "天地人"]
 # The orders below nest five deep, with runs of up to six marks, which may need these as well.
@@ -64,11 +66,9 @@ def draw(title, sentences, edition, height):
             source += f"{key}: {' '.join(str(at + 1) for at in positions)}\n"
     command = [os.environ["PROGRAM"], "--edition", edition, "--height", str(height)]
     done = subprocess.run(command, input=source.encode(), stdout=subprocess.PIPE, check=True)
-    return ET.fromstring(done.stdout)
-
-
-def numbers_in(text):
-    return [int(number) for number in re.findall(r"-?\d+", text)]
+    svg = ET.fromstring(done.stdout)
+    layout.check(svg)
+    return svg
 
 
 def printed(group, *roles):
@@ -83,6 +83,7 @@ class Page:
     def __init__(self, svg):
         self.text, self.marks, self.numbers, self.arrows = [], [], [], {}
         self.title, self.written, self.colors, self.starts = "", "", [], []
+        self.mark_colors = {}  # The color of each character's lowest mark, which leads to it.
         self.arriving = {}  # For each lane, the target of the arrow that comes from further on.
         groups = [group for group in svg if group.get("class")]
         for group in sorted(groups, key=lambda group: -numbers_in(group.get("transform"))[0]):
@@ -103,9 +104,12 @@ class Page:
         self.marks += [[] for _ in characters]
         self.numbers += [item.text for item in printed(column, "number")]
         for item in printed(column, "mark", "link"):
-            self.marks[start + bisect.bisect(baselines, int(item.get("y"))) - 1].append(item.text)
+            at = start + bisect.bisect(baselines, int(item.get("y"))) - 1
+            self.marks[at].append(item.text)
+            if item.get("class") == "mark":
+                self.mark_colors[at] = item.get("fill")
 
-        arriving = {}
+        arriving, labels = {}, []
         for path in column.findall("*[@class='arrow']"):
             steps, points = path.get("d"), numbers_in(path.get("d"))
             starts_here, ends_here = "H" in steps.split("V")[0], "H" in steps.split("V")[1]
@@ -114,11 +118,18 @@ class Page:
                 target = start + bisect.bisect(baselines, points[-2])
             else:
                 target = self.arriving.pop(lane)
+                labels.append((lane, "top", self.numbers[target]))
+            assert path.get("stroke") == self.mark_colors[target]
             if starts_here:
                 self.arrows[start + bisect.bisect(baselines, points[1])] = target
             else:
                 assert lane not in arriving
                 arriving[lane] = target
+                labels.append((lane, "bottom", self.numbers[target]))
+        assert sorted(labels) == sorted(
+            (int(item.get("x")), "top" if int(item.get("y")) < 0 else "bottom", item.text)
+            for item in printed(column, "continued")
+        )
         assert not self.arriving
         self.arriving = arriving
 
