@@ -1,5 +1,11 @@
 // Finds where a reading order goes back up the text.
-import ./sentence { Sentence }
+import ./reading {
+  is_joined, is_late, is_target, leaves_none_behind, nests, previous, reached_by, source_of,
+  step_of, word_of,
+}
+import ./sentence { Sentence, has_steps }
+
+part proofs/returns
 
 // A move back from one word to another, each named by its first character. A word is a single
 // character, unless it's returned to and those below it are then read straight on, as with 三省.
@@ -14,16 +20,56 @@ pub data Return {
 // return to that one would cross this return, and marks can only nest.
 pub data Crossing { from: Size, to: Size, over: Size }
 
+// Whether the order makes this return.
+pub spec fn is_made(order: [Size], back: Return) -> Bool {
+  is_target(order, back.to)
+    and back.from == source_of(order, back.to)
+    and back.is_reversal == (previous(order, back.to) == back.to + 1)
+    and back.word_size >= 1
+    and (every at in back.to + 1..back.to + back.word_size { is_joined(order, at) })
+    and not is_joined(order, back.to + back.word_size)
+}
+
+// Whether these are all the returns that the order makes before a step, in the order that it does.
+pub spec fn are_made_by(order: [Size], step: Int, found: [Return]) -> Bool {
+  (every back in found { is_made(order, back) and step_of(order, back.to) < step })
+    and (every j in 0..found.size {
+      every i in 0..j { step_of(order, found[i].to) < step_of(order, found[j].to) }
+    })
+    and every at in order {
+      if is_target(order, at) and step_of(order, at) < step {
+        any back in found { back.to == at }
+      }
+    }
+}
+
 // Lists the returns in the order that they're made.
 pub fn find(sentence: Sentence) -> List<Return> {
+  claim never panics
+  claim succeeds == nests(sentence.order)
+  claim if succeeds { are_made_by(sentence.order, sentence.order.size, result) }
+
+  proof has_steps(sentence)
   order = sentence.order
   silent = Set.of(sentence.silent)
-  var returns = List<Return>(), skipped = List<Size>()
+  var found = List<Return>(), skipped = List<Size>()
   var step = 0, reached = 0, word = 0
   while step < order.size {
+    invariant 0 <= step <= order.size
+      and reached == reached_by(order, step)
+      and reached <= sentence.characters.size
+    invariant holds_unread(order, step, reached, skipped)
+    invariant step == 0 or word == word_of(order, order[step - 1])
+    invariant step == order.size or not is_joined(order, order[step])
+    invariant step == 0 or every at in order[step - 1] + 1..reached { step_of(order, at) < step }
+    invariant every done in 0..step { leaves_none_behind(order, done) }
+    invariant are_made_by(order, step, found)
+
     at = order[step]
     if at >= reached {
       for passed in reached..at {
+        invariant holds_unread(order, step, passed, skipped)
+
         if not silent.has(passed) { skipped.push(passed) }
       }
 
@@ -32,21 +78,33 @@ pub fn find(sentence: Sentence) -> List<Return> {
     } else {
       word_size = count_consecutive(order[step..])
       from = order[step - 1]
+      proof reads_word(order, step, word_size)
+      prove skipped.has(at + word_size - 1)
       nearest = skipped.last() else panic("an unread character above the reader was skipped")
-      if nearest != at + word_size - 1 { fail Crossing { from, to: at, over: nearest } }
+      if nearest != at + word_size - 1 {
+        proof reading.crossing_does_not_nest(order, step + word_size - 1, nearest)
+        fail Crossing { from, to: at, over: nearest }
+      }
 
+      proof ends_with_word(order, step, reached, skipped, word_size)
       skipped.truncate(skipped.size - word_size)
-      returns.push(Return { from: word, to: at, word_size, is_reversal: from == at + 1 })
+      found.push(Return { from: word, to: at, word_size, is_reversal: from == at + 1 })
       step += word_size
     }
 
     word = at
   }
 
-  returns
+  proof reading.nests_by_steps(order)
+  found
 }
 
 fn count_consecutive(positions: [Size]) -> Size {
+  proved require positions.size > 0
+  claim 1 <= result <= positions.size
+  claim every i in 0..result { positions[i] == positions[0] + i }
+  claim result == positions.size or positions[result] != positions[0] + result
+
   var count = 1
   while count < positions.size and positions[count] == positions[0] + count { count += 1 }
   count

@@ -1,4 +1,5 @@
 // A sentence with its reading order. Positions count its characters from 0, without punctuation.
+import ./reading { has_no_repeats, step_of }
 
 // A character, with the punctuation that stays beside it when a column ends.
 pub data Character { glyph: Text, before: List<Text> = [], after: List<Text> = [] }
@@ -21,6 +22,31 @@ pub spec fn accounts_for(size: Int, order: [Size], silent: [Size]) -> Bool {
 }
 
 spec fn times(positions: [Size], at: Int) -> Int { positions.count(other => other == at) }
+
+// The same, by the step at which each character is read.
+pub proof fn has_steps(sentence: Sentence) {
+  claim has_no_repeats(sentence.order)
+  claim every at in 0..sentence.characters.size {
+    sentence.silent.has(at) == (step_of(sentence.order, at) < 0)
+  }
+
+  prove every step, at in sentence.order { step_of(sentence.order, at) == step } by {
+    first = step_of(sentence.order, at)
+    if first < step {
+      counts_both(sentence.order, first, step)
+    } else if step < first {
+      counts_both(sentence.order, step, first)
+    }
+  }
+}
+
+proof fn counts_both(positions: [Size], first: Int, second: Int) {
+  require 0 <= first < second < positions.size, positions[first] == positions[second]
+  claim times(positions, positions[first]) >= 2
+
+  prove times(positions[..second], positions[first]) >= 1
+  prove times(positions[second..], positions[first]) >= 1
+}
 
 pub fn Sentence.new(characters: [Character], order: [Size], silent: [Size]) -> Sentence {
   claim succeeds == accounts_for(characters.size, order, silent)

@@ -1,0 +1,105 @@
+// Terms for claims about a reading order. A step is an index into the order, and all else is a
+// position in the text. None of this is built into the program.
+
+// The step at which a character is read, or -1 if it never is.
+pub spec fn step_of(order: [Size], at: Int) -> Int {
+  opaque
+
+  claim if result < 0 {
+    result == -1 and every other in order { other != at }
+  }
+
+  claim if result >= 0 { result < order.size and order[result] == at }
+
+  order.find_where(other => other == at) else -1
+}
+
+pub spec fn has_no_repeats(order: [Size]) -> Bool {
+  every step, at in order { step_of(order, at) == step }
+}
+
+// Whether no two returns cross: a reader who has gone back over something that's still unread
+// carries straight on to the next character, as part of the same word.
+pub spec fn nests(order: [Size]) -> Bool {
+  opaque
+
+  every c in 0..order.size {
+    every b in 0..c {
+      every a in 0..b {
+        if order[b] < order[c] < order[a] { order[b + 1] == order[b] + 1 }
+      }
+    }
+  }
+}
+
+// How far down the text the reader has been before this step: the position after the lowest read.
+pub spec fn reached_by(order: [Size], step: Int) -> Int {
+  require 0 <= step <= order.size
+  claim result >= 0 and every earlier in 0..step { order[earlier] < result }
+  claim result == 0 or any earlier in 0..step { order[earlier] == result - 1 }
+
+  if step == 0 { 0 } else { max(reached_by(order, step - 1), order[step - 1] + 1) }
+}
+
+// Whether a character is read after one that's below it.
+pub spec fn is_late(order: [Size], at: Int) -> Bool {
+  step_of(order, at) >= 0 and at < reached_by(order, step_of(order, at))
+}
+
+// Whether a late character is read straight after the one above it, and so is in the same word.
+pub spec fn is_joined(order: [Size], at: Int) -> Bool {
+  is_late(order, at)
+    and step_of(order, at - 1) >= 0
+    and step_of(order, at) == step_of(order, at - 1) + 1
+}
+
+pub spec fn starts_word(order: [Size], at: Int) -> Bool {
+  step_of(order, at) >= 0 and not is_joined(order, at)
+}
+
+// Whether a return leads to this character.
+pub spec fn is_target(order: [Size], at: Int) -> Bool {
+  is_late(order, at) and not is_joined(order, at)
+}
+
+// The first character of the word that this one is in.
+pub spec fn word_of(order: [Size], at: Int) -> Int {
+  decreases max(at, 0)
+  claim result <= at and not is_joined(order, result)
+  claim step_of(order, at) - step_of(order, result) == at - result
+  claim if step_of(order, at) >= 0 { step_of(order, result) >= 0 }
+
+  if is_joined(order, at) { word_of(order, at - 1) } else { at }
+}
+
+// The character that's read just before this one, or -1.
+pub spec fn previous(order: [Size], at: Int) -> Int { order.get(step_of(order, at) - 1) else -1 }
+
+// The word from which the reader comes to this character.
+pub spec fn source_of(order: [Size], at: Int) -> Int { word_of(order, previous(order, at)) }
+
+// A return that passes a character that's still unread is a crossing.
+pub proof fn crossing_does_not_nest(order: [Size], step: Int, over: Int) {
+  require 0 <= step < order.size, step_of(order, over) > step
+  require order[step] < over < reached_by(order, step)
+  require order[step + 1] != order[step] + 1
+  claim not nests(order)
+
+  unfold nests(order)
+}
+
+// Whether the reader has already read all that they've passed below this step's character.
+pub spec fn leaves_none_behind(order: [Size], step: Int) -> Bool {
+  require 0 <= step < order.size
+
+  order.get(step + 1) == order[step] + 1
+    or every at in order[step] + 1..reached_by(order, step) { step_of(order, at) < step }
+}
+
+pub proof fn nests_by_steps(order: [Size]) {
+  require has_no_repeats(order)
+  require every step in 0..order.size { leaves_none_behind(order, step) }
+  claim nests(order)
+
+  unfold nests(order)
+}
