@@ -1,7 +1,7 @@
 // Derives the marks for a sentence from its reading order.
 import ./levels
 import ./marks { Mark, Numeral, follow }
-import ./returns { Return, Run }
+import ./returns { Return, Run, are_made_by, are_nested }
 import ./sentence { Character, Sentence }
 import ./symbols { Symbols }
 
@@ -12,6 +12,11 @@ pub type Marked {
   pub readonly returns: List<Return>,
 }
   claim follow(@marks) == @sentence.order
+  claim @marks.size == @sentence.characters.size
+
+  // The returns, which become the arrows, are just those that the order makes.
+  claim are_made_by(@sentence.order, @sentence.order.size, @returns)
+  claim are_nested(@returns) and every back in @returns { back.from < @marks.size }
 
 // Why the marks can't express an order.
 pub type Refusal =

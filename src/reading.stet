@@ -67,7 +67,7 @@ pub spec fn word_of(order: [Size], at: Int) -> Int {
   decreases max(at, 0)
   claim result <= at and not is_joined(order, result)
   claim step_of(order, at) - step_of(order, result) == at - result
-  claim if step_of(order, at) >= 0 { step_of(order, result) >= 0 }
+  claim result == at or is_late(order, result)
 
   if is_joined(order, at) { word_of(order, at - 1) } else { at }
 }
@@ -102,4 +102,61 @@ pub proof fn nests_by_steps(order: [Size]) {
   claim nests(order)
 
   unfold nests(order)
+}
+
+// A late character is read only once all the words that were skipped below it have been.
+pub proof fn nearest_comes_first(order: [Size], at: Int, below: Int) {
+  require has_no_repeats(order), nests(order), is_late(order, at), starts_word(order, below)
+  require at < below < reached_by(order, step_of(order, at))
+  decreases below - at
+  claim step_of(order, below) < step_of(order, at)
+
+  step = step_of(order, at)
+  if step_of(order, below) > step {
+    if order[step + 1] == at + 1 {
+      prove is_joined(order, at + 1)
+      nearest_comes_first(order, at + 1, below)
+    } else {
+      crossing_does_not_nest(order, step, below)
+    }
+  }
+}
+
+// No word starts inside another.
+pub proof fn word_is_whole(order: [Size], at: Int, start: Int) {
+  require has_no_repeats(order),
+    starts_word(order, start),
+    step_of(order, start) <= step_of(order, at)
+  decreases max(at, 0)
+  claim step_of(order, start) <= step_of(order, word_of(order, at))
+
+  if is_joined(order, at) { word_is_whole(order, at - 1, start) }
+}
+
+// A return comes from the word that was read last, which is further down.
+pub proof fn source_is_below(order: [Size], at: Int) {
+  spec source = source_of(order, at)
+
+  require has_no_repeats(order), nests(order), is_target(order, at)
+
+  claim starts_word(order, source) and step_of(order, source) < step_of(order, at)
+  claim at < source <= previous(order, at) < reached_by(order, step_of(order, at))
+
+  step = step_of(order, at)
+  prove step >= 1
+    and previous(order, at) == order[step - 1]
+    and step_of(order, order[step - 1]) == step - 1
+  if source < at {
+    prove is_late(order, source)
+    nearest_comes_first(order, source, at)
+  }
+}
+
+pub proof fn source_is_latest(order: [Size], at: Int, start: Int) {
+  require has_no_repeats(order),
+    starts_word(order, start),
+    step_of(order, start) < step_of(order, at)
+  claim step_of(order, start) <= step_of(order, source_of(order, at))
+
+  word_is_whole(order, order[step_of(order, at) - 1], start)
 }

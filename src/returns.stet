@@ -43,11 +43,27 @@ pub spec fn are_made_by(order: [Size], step: Int, found: [Return]) -> Bool {
     }
 }
 
+// Whether each return is wholly below an earlier one, wholly above it or right around it, or else
+// starts where the one just before it ended.
+pub spec fn are_nested(found: [Return]) -> Bool {
+  every j in 0..found.size {
+    every i in 0..j {
+      found[i].from < found[j].to
+        or found[j].from < found[i].to
+        or (found[j].to < found[i].to and found[i].from < found[j].from)
+        or (found[j].from == found[i].to and j == i + 1)
+    }
+  }
+}
+
 // Lists the returns in the order that they're made.
 pub fn find(sentence: Sentence) -> List<Return> {
   claim never panics
   claim succeeds == nests(sentence.order)
   claim if succeeds { are_made_by(sentence.order, sentence.order.size, result) }
+  claim if succeeds {
+    are_nested(result) and every back in result { back.from < sentence.characters.size }
+  }
 
   proof has_steps(sentence)
   order = sentence.order
@@ -96,6 +112,7 @@ pub fn find(sentence: Sentence) -> List<Return> {
   }
 
   proof reading.nests_by_steps(order)
+  proof made_returns_nest(order, found)
   found
 }
 

@@ -47,3 +47,42 @@ proof fn ends_with_word(order: [Size], step: Int, end: Int, skipped: [Size], siz
     prove skipped.has(skipped[skipped.size - 1] - size + 1)
   }
 }
+
+proof fn made_returns_nest(order: [Size], found: [Return]) {
+  require reading.has_no_repeats(order), nests(order), are_made_by(order, order.size, found)
+  claim are_nested(found)
+  claim every back in found { step_of(order, back.from) >= 0 } by {
+    reading.source_is_below(order, back.to)
+  }
+
+  prove every j in 0..found.size {
+    every i in 0..j {
+      found[i].from < found[j].to
+        or found[j].from < found[i].to
+        or (found[j].to < found[i].to and found[i].from < found[j].from)
+        or (found[j].from == found[i].to and j == i + 1)
+    }
+  } by {
+    two_returns_nest(order, found[i].to, found[j].to)
+    reading.source_is_latest(order, found[j].to, found[j - 1].to)
+  }
+}
+
+proof fn two_returns_nest(order: [Size], first: Int, second: Int) {
+  require reading.has_no_repeats(order),
+    nests(order),
+    is_target(order, first),
+    is_target(order, second)
+  require step_of(order, first) < step_of(order, second)
+  claim source_of(order, first) < second
+    or source_of(order, second) <= first
+    or (second < first and source_of(order, first) < source_of(order, second))
+
+  reading.source_is_below(order, first)
+  reading.source_is_below(order, second)
+  reading.source_is_latest(order, second, first)
+  reached = reached_by(order, step_of(order, first))
+  if first < second < reached { reading.nearest_comes_first(order, first, second) }
+  source = source_of(order, second)
+  if first < source < reached { reading.nearest_comes_first(order, first, source) }
+}
