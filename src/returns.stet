@@ -131,17 +131,56 @@ fn count_consecutive(positions: [Size]) -> Size {
 // It lists the words that carry its marks, from the bottom up.
 pub type Run = List<Size> where it.size >= 2
 
+// The index of the return that a run starts with.
+pub spec fn first_of(found: [Return], run: Run) -> Int {
+  found.find_where(back => back.from == run[0]) else -1
+}
+
+// Whether a run is made of long returns that follow straight on from each other.
+pub spec fn is_chain(found: [Return], run: Run) -> Bool {
+  first = first_of(found, run)
+  first >= 0 and first + run.size - 1 <= found.size and every i in first..first + run.size - 1 {
+    not found[i].is_reversal
+      and found[i].from == run[i - first]
+      and found[i].to == run[i - first + 1]
+  }
+}
+
+// Whether the runs hold each of the first `count` returns that's long, once and in order, and none
+// starts where another ends.
+pub spec fn are_runs_of(found: [Return], count: Int, chains: [Run]) -> Bool {
+  count <= found.size
+    and (every run in chains {
+      is_chain(found, run) and first_of(found, run) + run.size - 1 <= count
+    })
+    and (every j in 0..chains.size {
+      every i in 0..j {
+        first_of(found, chains[i]) + chains[i].size - 1 <= first_of(found, chains[j])
+          and chains[i][chains[i].size - 1] != chains[j][0]
+      }
+    })
+    and every i in 0..count {
+      found[i].is_reversal or any run in chains { 0 <= i - first_of(found, run) < run.size - 1 }
+    }
+}
+
 // Lists the runs in the order that they're followed.
-pub fn runs(returns: [Return]) -> List<Run> {
-  var found = List<Run>()
-  for back in returns {
+pub fn runs(found: [Return]) -> List<Run> {
+  proved require are_nested(found)
+  claim never panics
+  claim are_runs_of(found, found.size, result)
+
+  var chains = List<Run>()
+  for done, back in found {
+    invariant are_runs_of(found, done, chains)
+
     if back.is_reversal { continue }
-    if edit found.last() is some(run) and run.last() == back.from {
+    if edit chains.last() is some(run) and run.last() == back.from {
       run.push(back.to)
     } else {
-      found.push([back.from, back.to])
+      chains.push([back.from, back.to])
     }
   }
 
-  found
+  chains
 }
