@@ -1,9 +1,11 @@
 // Derives the marks for a sentence from its reading order.
-import ./levels
+import ./levels { fits }
 import ./marks { Mark, Numeral, follow }
-import ./returns { Return, Run, are_made_by, are_nested }
+import ./returns { Return, Run, are_apart, are_made_by, are_nested, are_runs_of, first_of }
 import ./sentence { Character, Sentence }
-import ./symbols { Symbols }
+import ./symbols { Series, Symbols }
+
+part proofs/marking
 
 // Only `derive` makes one, so nothing can be drawn with marks that read wrongly.
 pub type Marked {
@@ -17,6 +19,19 @@ pub type Marked {
   // The returns, which become the arrows, are just those that the order makes.
   claim are_made_by(@sentence.order, @sentence.order.size, @returns)
   claim are_nested(@returns) and every back in @returns { back.from < @marks.size }
+
+  // Each long return has one series at both ends, and only earlier ones between them.
+  claim every back in @returns { back.is_reversal or has_own_series(@marks, back) }
+
+spec fn has_own_series(marks: [Mark], back: Return) -> Bool {
+  marks.get(back.from)?.numeral is some(here)
+    and marks.get(back.to)?.numeral is some(there)
+    and here.level == there.level
+    and here.place < there.place
+    and every at in back.to + 1..back.from {
+      if marks[at].numeral is some(inner) { inner.level < there.level }
+    }
+}
 
 // Why the marks can't express an order.
 pub type Refusal =
@@ -36,18 +51,65 @@ pub fn derive(sentence: Sentence, supplied: Symbols) -> Marked {
     for at in back.to..back.to + back.word_size - 1 { marks[at].is_linked = true }
   }
 
-  add_numerals(edit marks, returns.runs(found), supplied.levels)
+  runs = returns.runs(found)
+  proof runs_are_in_text(found, runs, marks.size)
+  add_numerals(edit marks, runs, supplied.levels)
+  proof if levels.assign(runs, supplied.levels) returns assigned {
+    series_nest(marks, found, runs, supplied.levels, assigned)
+  }
+
   if follow(marks) != sentence.order { panic("the derived marks don't give the reading order") }
   Marked { sentence, marks, returns: found }
 }
 
-fn add_numerals(edit marks: List<Mark>, runs: [Run], series: [symbols.Series]) {
+fn add_numerals(edit marks: List<Mark>, runs: [Run], series: [Series]) {
+  proved require are_apart(runs) and every run in runs {
+    every at in run { at < marks.size }
+  }
+
+  proved require every mark in marks { mark.numeral is none }
+  claim marks.size == (old marks).size
+  claim every at, mark in marks { Mark { ..mark, numeral: none } == (old marks)[at] }
+  claim if succeeds {
+    levels.assign(runs, series) returns assigned and are_numbered(marks, runs, runs.size, assigned)
+  }
+
   assigned = levels.assign(runs, series) catch e { fail Refusal.no_series(runs[e.run], e.lowest) }
   for index, run in runs {
+    invariant marks.size == (old marks).size
+      and every at, mark in marks { Mark { ..mark, numeral: none } == (old marks)[at] }
+    invariant are_numbered(marks, runs, index, assigned)
+
+    spec before = marks
     level = assigned[index]
-    for step, place in symbols.choose(series[level], run.size) {
-      marks[run[step]].numeral = Numeral { level, place }
+    number_run(edit marks, run, level, series[level])
+    prove every i in 0..index {
+      every at in runs[i] { marks[at] == before[at] }
     }
+  }
+}
+
+fn number_run(edit marks: List<Mark>, run: Run, level: Size, series: Series) {
+  proved require run.size <= series.size and every at in run { at < marks.size }
+  proved require every j in 0..run.size {
+    every i in 0..j { run[j] < run[i] }
+  }
+
+  claim marks.size == (old marks).size and is_numbered(marks, run, level)
+  claim every at, mark in marks {
+    mark == (old marks)[at]
+      or (run.has(at) and mark == Mark { ..(old marks)[at], numeral: mark.numeral })
+  }
+
+  places = symbols.choose(series, run.size)
+  for step, place in places {
+    invariant every i in 0..step { marks[run[i]].numeral == Numeral { level, place: places[i] } }
+    invariant every at, mark in marks {
+      mark == (old marks)[at]
+        or (run.has(at) and mark == Mark { ..(old marks)[at], numeral: mark.numeral })
+    }
+
+    marks[run[step]].numeral = Numeral { level, place }
   }
 }
 

@@ -164,11 +164,28 @@ pub spec fn are_runs_of(found: [Return], count: Int, chains: [Run]) -> Bool {
     }
 }
 
+// Whether the runs go up the text, and no character is in two of them.
+pub spec fn are_apart(chains: [Run]) -> Bool {
+  (every run in chains {
+    every j in 0..run.size {
+      every i in 0..j { run[j] < run[i] }
+    }
+  })
+    and every j in 0..chains.size {
+      every i in 0..j {
+        every at in chains[i] {
+          every other in chains[j] { at != other }
+        }
+      }
+    }
+}
+
 // Lists the runs in the order that they're followed.
 pub fn runs(found: [Return]) -> List<Run> {
   proved require are_nested(found)
   claim never panics
   claim are_runs_of(found, found.size, result)
+  claim are_apart(result)
 
   var chains = List<Run>()
   for done, back in found {
@@ -182,5 +199,6 @@ pub fn runs(found: [Return]) -> List<Run> {
     }
   }
 
+  proof runs_are_apart(found, chains)
   chains
 }

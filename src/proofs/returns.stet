@@ -86,3 +86,60 @@ proof fn two_returns_nest(order: [Size], first: Int, second: Int) {
   source = source_of(order, second)
   if first < source < reached { reading.nearest_comes_first(order, first, source) }
 }
+
+// Each mark of a run is at one end of a long return: the one at this index.
+spec fn return_at(found: [Return], run: Run, step: Int) -> Int {
+  first_of(found, run) + max(step - 1, 0)
+}
+
+proof fn run_goes_up(found: [Return], run: Run, i: Int, j: Int) {
+  require is_chain(found, run), 0 <= i < j < run.size
+  claim run[j] < run[i]
+
+  prove found[return_at(found, run, j)].to == run[j]
+    and found[return_at(found, run, j)].from == run[j - 1]
+
+  if i < j - 1 { run_goes_up(found, run, i, j - 1) }
+}
+
+proof fn runs_are_apart(found: [Return], chains: [Run]) {
+  require are_nested(found), are_runs_of(found, found.size, chains)
+  claim are_apart(chains)
+
+  prove every run in chains {
+    every j in 0..run.size {
+      every i in 0..j { run[j] < run[i] }
+    }
+  } by {
+    run_goes_up(found, run, i, j)
+  }
+
+  prove every j in 0..chains.size {
+    every i in 0..j {
+      every a, at in chains[i] {
+        every b, other in chains[j] { at != other }
+      }
+    }
+  } by {
+    earlier = found[return_at(found, chains[i], a)]
+    later = found[return_at(found, chains[j], b)]
+    prove at == if a == 0 { earlier.from } else { earlier.to }
+    prove other == if b == 0 { later.from } else { later.to }
+  }
+}
+
+// A run that has one mark inside a return was followed before it, and stays inside it to its end.
+pub proof fn run_stays_inside(found: [Return], outer: Int, run: Run, step: Int) {
+  require are_nested(found), is_chain(found, run), 0 <= outer < found.size, 0 <= step < run.size
+  require found[outer].to < run[step] < found[outer].from
+  decreases run.size - step
+  claim found[outer].to < run[run.size - 1] and first_of(found, run) + run.size - 1 <= outer
+
+  inner = found[return_at(found, run, step)]
+  prove run[step] == if step == 0 { inner.from } else { inner.to }
+  if step < run.size - 1 {
+    next = found[return_at(found, run, step + 1)]
+    prove next.from == run[step] and next.to == run[step + 1]
+    run_stays_inside(found, outer, run, step + 1)
+  }
+}

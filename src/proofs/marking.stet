@@ -1,0 +1,82 @@
+// Lemmas for the claims in marking.stet.
+part of marking
+
+// The place of a character's numeral in its series, or -1 if it has none.
+spec fn place_at(marks: [Mark], at: Int) -> Int { marks.get(at)?.numeral?.place else -1 }
+
+// Whether a run's characters have numerals of this level, which count up from the first.
+spec fn is_numbered(marks: [Mark], run: Run, level: Int) -> Bool {
+  (every at in run {
+    at < marks.size and marks[at].numeral is some(numeral) and numeral.level == level
+  })
+    and place_at(marks, run[0]) == 0
+    and every step in 1..run.size { place_at(marks, run[step - 1]) < place_at(marks, run[step]) }
+}
+
+// Whether the first `count` runs have their numerals, and nothing else has one.
+spec fn are_numbered(marks: [Mark], runs: [Run], count: Int, assigned: [Size]) -> Bool {
+  count <= runs.size == assigned.size
+    and (every i in 0..count { is_numbered(marks, runs[i], assigned[i]) })
+    and every at, mark in marks {
+      mark.numeral is none or any i in 0..count { runs[i].has(at) }
+    }
+}
+
+proof fn runs_are_in_text(found: [Return], runs: [Run], size: Int) {
+  require are_runs_of(found, found.size, runs), every back in found { back.from < size }
+  claim every run in runs {
+    every step, at in run { at < size }
+  } by {
+    prove at <= found[first_of(found, run) + max(step - 1, 0)].from
+  }
+}
+
+proof fn series_nest(
+  marks: [Mark],
+  found: [Return],
+  runs: [Run],
+  series: [Series],
+  assigned: [Size],
+) {
+  require are_nested(found), are_runs_of(found, found.size, runs), are_apart(runs)
+  require fits(runs, series, assigned), are_numbered(marks, runs, runs.size, assigned)
+  claim every back in found { back.is_reversal or has_own_series(marks, back) }
+
+  prove every index, back in found {
+    every outer, run in runs {
+      if 0 <= index - first_of(found, run) < run.size - 1 { has_own_series(marks, back) }
+    }
+  } by {
+    return_has_own_series(marks, found, runs, series, assigned, index, outer)
+  }
+}
+
+proof fn return_has_own_series(
+  marks: [Mark],
+  found: [Return],
+  runs: [Run],
+  series: [Series],
+  assigned: [Size],
+  index: Int,
+  outer: Int,
+) {
+  require are_nested(found), are_runs_of(found, found.size, runs), are_apart(runs)
+  require fits(runs, series, assigned), are_numbered(marks, runs, runs.size, assigned)
+  require 0 <= index < found.size,
+    0 <= outer < runs.size,
+    0 <= index - first_of(found, runs[outer]) < runs[outer].size - 1
+  claim has_own_series(marks, found[index])
+
+  back = found[index]
+  step = index - first_of(found, runs[outer]) + 1
+  prove back.from == runs[outer][step - 1] and back.to == runs[outer][step]
+  prove levels.top(runs[outer]) <= back.to
+  prove every inner, run in runs {
+    every i, at in run {
+      if back.to < at < back.from { assigned[inner] < assigned[outer] }
+    }
+  } by {
+    returns.run_stays_inside(found, index, run, i)
+    prove inner < outer
+  }
+}
