@@ -160,3 +160,21 @@ pub proof fn source_is_latest(order: [Size], at: Int, start: Int) {
 
   word_is_whole(order, order[step_of(order, at) - 1], start)
 }
+
+// Characters that are read straight on from a late one are in its word.
+pub proof fn reads_word(order: [Size], step: Int, size: Int) {
+  require has_no_repeats(order), 0 <= step, size >= 1, step + size <= order.size
+  require order[step] < reached_by(order, step), not is_joined(order, order[step])
+  require every i in step..step + size { order[i] == order[step] + i - step }
+  claim order[step] + size < reached_by(order, step)
+  claim every i in step..=step + size { reached_by(order, i) == reached_by(order, step) }
+  claim every at in order[step]..order[step] + size {
+    step_of(order, at) == step + at - order[step]
+  }
+
+  claim every at in order[step] + 1..order[step] + size { is_joined(order, at) }
+  claim word_of(order, order[step] + size - 1) == order[step]
+
+  if size > 1 { reads_word(order, step, size - 1) }
+  prove order[step + size - 1] == order[step] + size - 1
+}

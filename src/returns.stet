@@ -94,7 +94,7 @@ pub fn find(sentence: Sentence) -> List<Return> {
     } else {
       word_size = count_consecutive(order[step..])
       from = order[step - 1]
-      proof reads_word(order, step, word_size)
+      proof reading.reads_word(order, step, word_size)
       prove skipped.has(at + word_size - 1)
       nearest = skipped.last() else panic("an unread character above the reader was skipped")
       if nearest != at + word_size - 1 {
