@@ -1,8 +1,11 @@
 // Derives the marks for a sentence from its reading order.
 import ./levels { fits }
-import ./marks { Mark, Numeral, follow }
+import ./marks { Mark, Numeral, follow, is_first_to_lead_back, leads_back, suit }
+import ./reading {
+  has_no_repeats, is_joined, is_late, is_target, nests, source_of, starts_word, step_of,
+}
 import ./returns { Return, Run, are_apart, are_made_by, are_nested, are_runs_of, first_of }
-import ./sentence { Character, Sentence }
+import ./sentence { Character, Sentence, has_steps }
 import ./symbols { Series, Symbols }
 
 part proofs/marking
@@ -15,10 +18,14 @@ pub type Marked {
 }
   claim follow(@marks) == @sentence.order
   claim @marks.size == @sentence.characters.size
+  claim every at, mark in @marks { mark.is_silent == @sentence.silent.has(at) }
 
   // The returns, which become the arrows, are just those that the order makes.
   claim are_made_by(@sentence.order, @sentence.order.size, @returns)
   claim are_nested(@returns) and every back in @returns { back.from < @marks.size }
+  claim every back in @returns {
+    leads_back(@marks, back.from, back.to) and @marks[back.to].is_reversed == back.is_reversal
+  }
 
   // Each long return has one series at both ends, and only earlier ones between them.
   claim every back in @returns { back.is_reversal or has_own_series(@marks, back) }
@@ -40,26 +47,64 @@ pub type Refusal =
   | no_series(run: Run, lowest_level: Size)
 
 pub fn derive(sentence: Sentence, supplied: Symbols) -> Marked {
+  claim never panics
   claim if succeeds { result.sentence == sentence }
 
   found = returns.find(sentence) catch crossing { fail Refusal.crossing(crossing) }
-  var marks = List.filled(sentence.characters.size, Mark {})
-  for at in sentence.silent { marks[at].is_silent = true }
-  for back in found {
-    if back.word_size > 1 and supplied.link is none { fail Refusal.no_link(back) }
-    marks[back.to].is_reversed = back.is_reversal
-    for at in back.to..back.to + back.word_size - 1 { marks[at].is_linked = true }
+  if supplied.link is none and found.first_where(back => back.word_size > 1) is some(back) {
+    fail Refusal.no_link(back)
   }
 
+  var marks = mark_words(sentence, found)
   runs = returns.runs(found)
   proof runs_are_in_text(found, runs, marks.size)
   add_numerals(edit marks, runs, supplied.levels)
   proof if levels.assign(runs, supplied.levels) returns assigned {
+    has_steps(sentence)
     series_nest(marks, found, runs, supplied.levels, assigned)
+    only_targets_wait(marks, found, runs, assigned)
+    marks_suit(marks, sentence.order, found)
   }
 
+  // This is proved never to happen. It's kept so that a slip shows up in the tests too.
   if follow(marks) != sentence.order { panic("the derived marks don't give the reading order") }
   Marked { sentence, marks, returns: found }
+}
+
+// Makes all the marks but the numerals.
+fn mark_words(sentence: Sentence, found: [Return]) -> List<Mark> {
+  proved require are_made_by(sentence.order, sentence.order.size, found)
+  proved require every back in found { back.from < sentence.characters.size }
+  claim result.size == sentence.characters.size and has_words(result, found, found.size)
+  claim every at, mark in result {
+    mark.is_silent == sentence.silent.has(at) and mark.numeral is none
+  }
+
+  var marks = List.filled(sentence.characters.size, Mark {})
+  for at in sentence.silent { marks[at].is_silent = true }
+  for done, back in found {
+    invariant every at, mark in marks {
+      mark.is_silent == sentence.silent.has(at) and mark.numeral is none
+    }
+
+    invariant has_words(marks, found, done)
+
+    spec before = marks
+    marks[back.to].is_reversed = back.is_reversal
+    spec reversed = marks
+    for at in back.to..back.to + back.word_size - 1 {
+      invariant every other, mark in marks {
+        mark == Mark {
+          ..reversed[other],
+          is_linked: reversed[other].is_linked or back.to <= other < at,
+        }
+      }
+
+      marks[at].is_linked = true
+    }
+  }
+
+  marks
 }
 
 fn add_numerals(edit marks: List<Mark>, runs: [Run], series: [Series]) {

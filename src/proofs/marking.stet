@@ -80,3 +80,81 @@ proof fn return_has_own_series(
     prove inner < outer
   }
 }
+
+// Whether the marks have the reversals and links of the first `count` returns, and no others.
+spec fn has_words(marks: [Mark], found: [Return], count: Int) -> Bool {
+  count <= found.size
+    and (every at, mark in marks {
+      mark.is_reversed == any i in 0..count { found[i].is_reversal and found[i].to == at }
+    })
+    and every at, mark in marks {
+      mark.is_linked
+        == any i in 0..count { found[i].to <= at < found[i].to + found[i].word_size - 1 }
+    }
+}
+
+// A numeral only says to skip a character if a return leads to it.
+proof fn only_targets_wait(marks: [Mark], found: [Return], runs: [Run], assigned: [Size]) {
+  require are_runs_of(found, found.size, runs), are_numbered(marks, runs, runs.size, assigned)
+  claim every at in 0..marks.size {
+    if place_at(marks, at) > 0 {
+      any back in found { back.to == at }
+    }
+  }
+
+  prove every run in runs {
+    every step, at in run {
+      if step > 0 {
+        any back in found { back.to == at }
+      }
+    }
+  } by {
+    prove found[first_of(found, run) + step - 1].to == at
+  }
+}
+
+proof fn marks_suit(marks: [Mark], order: [Size], found: [Return]) {
+  require has_no_repeats(order), nests(order), are_made_by(order, order.size, found)
+  require every at in order { at < marks.size }
+  require every at, mark in marks { mark.is_silent == (step_of(order, at) < 0) }
+  require has_words(marks, found, found.size)
+  require every back in found { back.is_reversal or has_own_series(marks, back) }
+  require every at in 0..marks.size {
+    if place_at(marks, at) > 0 {
+      any back in found { back.to == at }
+    }
+  }
+
+  claim suit(marks, order)
+  claim every back in found {
+    is_first_to_lead_back(marks, back.from, back.to)
+      and marks[back.to].is_reversed == back.is_reversal
+  }
+
+  prove every back in found {
+    is_first_to_lead_back(marks, back.from, back.to)
+      and marks[back.to].is_reversed == back.is_reversal
+  } by {
+    reading.source_is_below(order, back.to)
+  }
+
+  prove every at, mark in marks { mark.is_linked == is_joined(order, at + 1) } by {
+    if is_joined(order, at + 1) { is_in_a_word(order, found, at + 1) }
+  }
+
+  prove every at, mark in marks {
+    if starts_word(order, at) { mark.says_skip() == is_late(order, at) }
+  } by {
+    prove place_at(marks, at) > 0 or mark.is_reversed or not mark.says_skip()
+  }
+}
+
+proof fn is_in_a_word(order: [Size], found: [Return], at: Int) {
+  require are_made_by(order, order.size, found), is_joined(order, at)
+  decreases at
+  claim any back in found { back.to < at < back.to + back.word_size }
+
+  prove is_late(order, at - 1)
+
+  if is_joined(order, at - 1) { is_in_a_word(order, found, at - 1) }
+}
