@@ -1,6 +1,8 @@
 // Derives the marks for a sentence from its reading order.
 import ./levels { fits }
-import ./marks { Mark, Numeral, follow, is_first_to_lead_back, leads_back, suit }
+import ./marks {
+  Mark, Numeral, crosses_only_by_links, follow, is_first_to_lead_back, leads_back, suit,
+}
 import ./reading {
   has_no_repeats, is_joined, is_late, is_target, nests, source_of, starts_word, step_of,
 }
@@ -48,10 +50,60 @@ pub type Refusal =
 
 pub fn derive(sentence: Sentence, supplied: Symbols) -> Marked {
   claim never panics
+  claim terminates
   claim if succeeds { result.sentence == sentence }
+  claim if succeeds {
+    every mark in result.marks { can_print(mark, supplied) }
+  }
+
+  // Each run has the series that `levels.assign` chooses, which is the first that will do.
+  claim if succeeds {
+    runs = returns.runs(result.returns)
+    levels.assign(runs, supplied.levels) returns assigned and every i, run in runs {
+      every at in run { result.marks[at].numeral?.level == assigned[i] }
+    }
+  }
+
+  // An order is only refused as crossing if no marks at all would give it.
+  claim every other: List<Mark> {
+    if follow(other) == sentence.order { never fails :crossing(_) }
+  }
+
+  // It's only refused for want of a link if there's none, and no marks would give it without one.
+  claim every other: List<Mark> {
+    if follow(other) == sentence.order
+        and (supplied.link is not none or every mark in other { not mark.is_linked }) {
+      never fails :no_link(_)
+    }
+  }
+
+  // It's only refused for want of a series if there's no way to choose them for its runs.
+  claim if returns.find(sentence) returns found {
+    every chosen: List<Size> {
+      if fits(returns.runs(found), supplied.levels, chosen) { never fails :no_series(_, _) }
+    }
+  }
+
+  // The characters that a refusal names are really at fault.
+  claim if fails :crossing(crossing) { returns.is_crossing(sentence.order, crossing) }
+  claim if fails :no_link(back) { returns.is_made(sentence.order, back) and back.word_size > 1 }
+
+  prove every other: List<Mark> {
+    if follow(other) == sentence.order { nests(sentence.order) }
+  } by {
+    unfold nests(sentence.order)
+  }
 
   found = returns.find(sentence) catch crossing { fail Refusal.crossing(crossing) }
   if supplied.link is none and found.first_where(back => back.word_size > 1) is some(back) {
+    prove every other: List<Mark> {
+      if follow(other) == sentence.order {
+        any mark in other { mark.is_linked }
+      }
+    } by {
+      joined_needs_link(other, sentence.order, back.to + 1)
+    }
+
     fail Refusal.no_link(back)
   }
 
@@ -89,7 +141,6 @@ fn mark_words(sentence: Sentence, found: [Return]) -> List<Mark> {
 
     invariant has_words(marks, found, done)
 
-    spec before = marks
     marks[back.to].is_reversed = back.is_reversal
     spec reversed = marks
     for at in back.to..back.to + back.word_size - 1 {
@@ -119,11 +170,19 @@ fn add_numerals(edit marks: List<Mark>, runs: [Run], series: [Series]) {
     levels.assign(runs, series) returns assigned and are_numbered(marks, runs, runs.size, assigned)
   }
 
+  claim every mark in marks { has_symbol(mark, series) }
+  claim every chosen: List<Size> {
+    if fits(runs, series, chosen) { succeeds }
+  }
+
+  claim succeeds or fails Refusal.no_series(_, _)
+
   assigned = levels.assign(runs, series) catch e { fail Refusal.no_series(runs[e.run], e.lowest) }
   for index, run in runs {
     invariant marks.size == (old marks).size
       and every at, mark in marks { Mark { ..mark, numeral: none } == (old marks)[at] }
     invariant are_numbered(marks, runs, index, assigned)
+    invariant every mark in marks { has_symbol(mark, series) }
 
     spec before = marks
     level = assigned[index]
@@ -146,6 +205,8 @@ fn number_run(edit marks: List<Mark>, run: Run, level: Size, series: Series) {
       or (run.has(at) and mark == Mark { ..(old marks)[at], numeral: mark.numeral })
   }
 
+  claim every at in run { place_at(marks, at) < series.size }
+
   places = symbols.choose(series, run.size)
   for step, place in places {
     invariant every i in 0..step { marks[run[i]].numeral == Numeral { level, place: places[i] } }
@@ -160,6 +221,17 @@ fn number_run(edit marks: List<Mark>, run: Run, level: Size, series: Series) {
 
 // `level` is none for a reversal.
 pub data Printed { text: Text, level: Size? }
+
+// Whether the editor supplied a symbol for each part of a mark.
+spec fn can_print(mark: Mark, supplied: Symbols) -> Bool {
+  (supplied.link is not none or not mark.is_linked) and has_symbol(mark, supplied.levels)
+}
+
+spec fn has_symbol(mark: Mark, series: [Series]) -> Bool {
+  if mark.numeral is some(Numeral { level, place }) {
+    level < series.size and place < series[level].size
+  }
+}
 
 // The symbols that are printed below a character on its left, from the top: 一 and then レ.
 pub fn printed(mark: Mark, supplied: Symbols) -> List<Printed> {

@@ -25,6 +25,8 @@ pub fn Mark.says_skip(self) -> Bool {
 
 // Whether the marks send a reader who has just read the word at `from` back to the one at `to`.
 pub fn leads_back(marks: [Mark], from: Size, to: Size) -> Bool {
+  require from < marks.size and to < marks.size
+
   if marks[to].is_reversed { return to + 1 == from }
   some(here) = marks[from].numeral else return false
   some(there) = marks[to].numeral else return false
@@ -54,6 +56,20 @@ pub spec fn is_first_to_lead_back(marks: [Mark], from: Int, to: Int) -> Bool {
     and every nearer in to + 1..from { not leads_back(marks, nearer, to) }
 }
 
+// Whether a reader who has gone back over something that's still unread only does so for a linked
+// word, and carries straight on with it.
+pub spec fn crosses_only_by_links(marks: [Mark], order: [Int]) -> Bool {
+  every c in 0..order.size {
+    every b in 0..c {
+      every a in 0..b {
+        if order[b] < order[c] < order[a] {
+          order[b + 1] == order[b] + 1 and marks.get(order[b])?.is_linked == true
+        }
+      }
+    }
+  }
+}
+
 // Returns the positions in the order that the marks have them read. Returns nest, so only the word
 // that was skipped last can be returned to, and one that nothing leads back to is never read.
 pub fn follow(marks: [Mark]) -> List<Size> {
@@ -63,9 +79,13 @@ pub fn follow(marks: [Mark]) -> List<Size> {
     if suit(marks, intended) { result == intended }
   }
 
+  // Whatever the marks are, they never give returns that cross.
+  claim crosses_only_by_links(marks, result)
+
   var order = List<Size>(), skipped = List<Size>()
   for at, mark in marks {
     invariant every waiting in skipped { waiting < at }
+    invariant keeps_words_apart(marks, order, skipped, at)
     invariant every intended: List<Size> {
       if suit(marks, intended) { is_going_down(intended, order, skipped, at) }
     }
@@ -77,15 +97,19 @@ pub fn follow(marks: [Mark]) -> List<Size> {
     }
 
     if mark.is_silent or (at > 0 and marks[at - 1].is_linked) { continue }
+
+    proof can_skip(marks, order, skipped, at)
     if mark.says_skip() {
       skipped.push(at)
       continue
     }
 
     var word = at
+    proof can_read_last(marks, order, skipped + [at], at + 1)
     read_word(marks, word, edit order)
     while skipped.last() is some(next) and leads_back(marks, word, next) {
       invariant 0 <= word <= at and every waiting in skipped { waiting < at }
+      invariant keeps_words_apart(marks, order, skipped, at + 1)
       invariant every intended: List<Size> {
         if suit(marks, intended) { has_read(intended, order, skipped, at, word) }
       }
@@ -98,6 +122,7 @@ pub fn follow(marks: [Mark]) -> List<Size> {
         goes_back(marks, intended, order, skipped, at, word)
       }
 
+      proof can_read_last(marks, order, skipped, at + 1)
       word = next
       _ = skipped.pop()
       read_word(marks, word, edit order)

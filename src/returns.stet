@@ -20,6 +20,12 @@ pub data Return {
 // return to that one would cross this return, and marks can only nest.
 pub data Crossing { from: Size, to: Size, over: Size }
 
+pub spec fn is_crossing(order: [Size], crossing: Crossing) -> Bool {
+  crossing.to < crossing.over < crossing.from
+    and previous(order, crossing.to) == crossing.from
+    and step_of(order, crossing.over) > step_of(order, crossing.to)
+}
+
 // Whether the order makes this return.
 pub spec fn is_made(order: [Size], back: Return) -> Bool {
   is_target(order, back.to)
@@ -60,6 +66,7 @@ pub spec fn are_nested(found: [Return]) -> Bool {
 pub fn find(sentence: Sentence) -> List<Return> {
   claim never panics
   claim succeeds == nests(sentence.order)
+  claim if fails crossing { is_crossing(sentence.order, crossing) }
   claim if succeeds { are_made_by(sentence.order, sentence.order.size, result) }
   claim if succeeds {
     are_nested(result) and every back in result { back.from < sentence.characters.size }

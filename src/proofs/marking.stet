@@ -158,3 +158,12 @@ proof fn is_in_a_word(order: [Size], found: [Return], at: Int) {
 
   if is_joined(order, at - 1) { is_in_a_word(order, found, at - 1) }
 }
+
+proof fn joined_needs_link(marks: [Mark], order: [Size], at: Int) {
+  require crosses_only_by_links(marks, order), is_joined(order, at)
+  claim any mark in marks { mark.is_linked }
+
+  step = step_of(order, at)
+  prove order[step - 1] == at - 1 and any earlier in 0..step - 1 { order[earlier] > at }
+  prove marks.get(at - 1)?.is_linked == true
+}

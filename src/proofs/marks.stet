@@ -145,3 +145,60 @@ proof fn word_is_in_order(marks: [Mark], order: [Size], start: Int, size: Int) {
     prove marks[start + size - 2].is_linked and is_joined(order, start + size - 1)
   }
 }
+
+// The rest is why no marks at all give returns that cross.
+
+spec fn is_start(marks: [Mark], at: Int) -> Bool {
+  0 <= at < marks.size and (at == 0 or not marks[at - 1].is_linked)
+}
+
+// Whether nothing in the word at `start` has been read, and the reader hasn't gone back over it.
+spec fn is_untouched(marks: [Mark], done: [Int], start: Int) -> Bool {
+  (every at in done { at < start or at >= start + word_at(marks, start).size })
+    and every b in 0..done.size {
+      every a in 0..b {
+        if done[a] >= start { done[b] >= start }
+      }
+    }
+}
+
+spec fn keeps_words_apart(marks: [Mark], done: [Int], skipped: [Int], end: Int) -> Bool {
+  crosses_only_by_links(marks, done)
+    and (every at in skipped {
+      at < end and is_start(marks, at) and is_untouched(marks, done, at)
+    })
+    and (every j in 0..skipped.size {
+      every i in 0..j { skipped[i] < skipped[j] }
+    })
+    and every start in end..marks.size {
+      if is_start(marks, start) {
+        every at in done { at < start }
+      }
+    }
+}
+
+proof fn can_skip(marks: [Mark], done: [Int], skipped: [Int], at: Int) {
+  require keeps_words_apart(marks, done, skipped, at), is_start(marks, at)
+  claim keeps_words_apart(marks, done, skipped + [at], at + 1)
+}
+
+proof fn can_read_last(marks: [Mark], done: [Int], skipped: [Int], end: Int) {
+  require keeps_words_apart(marks, done, skipped, end), skipped.size > 0
+  claim keeps_words_apart(
+    marks,
+    done + word_at(marks, skipped[skipped.size - 1]),
+    skipped[..skipped.size - 1],
+    end,
+  )
+
+  last = skipped[skipped.size - 1]
+  word = word_at(marks, last)
+  prove crosses_only_by_links(marks, done + word)
+  prove every at in skipped[..skipped.size - 1] {
+    at + word_at(marks, at).size <= last and is_untouched(marks, done + word, at)
+  }
+
+  prove every start in end..marks.size {
+    if is_start(marks, start) { last + word.size <= start }
+  }
+}
