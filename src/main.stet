@@ -5,7 +5,7 @@ import system
 import ./columns { Height }
 import ./edition { Edition }
 import ./fields { Problem }
-import ./marking
+import ./marking { Marked }
 import ./page
 import ./source
 
@@ -22,13 +22,25 @@ Options is cli.Cli {
 }
 
 fn render(input: [u8], format: page.Format) -> Text {
+  // Nothing is drawn unless all the sentences could be marked, and they keep the editor's order.
+  claim before page.draw(_, drawn, supplied, _) {
+    any source.parse(_) returned given {
+      supplied == given.symbols
+        and drawn.size == given.entries.size
+        and every i, marked in drawn { marked.sentence == given.entries[i].sentence }
+    }
+  }
+
   parsed = source.parse(input)
-  sentences = parsed.entries.map(entry => {
-    marking.derive(entry.sentence, parsed.symbols) catch refusal {
+  var sentences = List<Marked>()
+  for entry in parsed.entries {
+    marked = marking.derive(entry.sentence, parsed.symbols) catch refusal {
       reason = refusal.explain(entry.sentence.characters)
       fail Problem { line: entry.line, message: "the marks can't express this order: {reason}" }
     }
-  })
+
+    sentences.push(marked)
+  }
 
   page.draw(parsed.title, sentences, parsed.symbols, format)
 }
@@ -53,6 +65,10 @@ fn Input.is_at(self, path: Path) -> Bool {
 }
 
 fn main() -> u8 {
+  // After a mistake or a refusal, no picture is printed or saved.
+  claim before io.save_or_print(_, _) { render returned _ }
+  claim never uses files except [files.read, io.save_or_print]
+
   options = cli.read<Options>("kaeriten") catch e { return cli.report(e) }
   out = options.out?.path()
   input = read_input(options.file?.path()) catch e { return report(2, "{e}") }
