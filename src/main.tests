@@ -42,6 +42,23 @@ test "only the beginner's edition, which is the default, has guides" with scenar
   })
 }
 
+test "a column holds ten characters by default" with scenarios {
+  with_tool(() => {
+    size = each(10, 11)
+    order = List.filled_by(size, at => "{at + 1}").join(" ")
+    picture = run_command("", input: "text: {"字".repeat(size)}\norder: {order}").stdout
+    expect picture.count(`class="column"`) == if size == 10 { 1 } else { 2 }
+  })
+}
+
+test "the picture is named by its title, if it has one" with scenarios {
+  with_tool(() => {
+    expect run_command("in").stdout.contains("<title>論語</title>")
+    expect run_command("", input: "text: 学\norder: 1").stdout
+      .contains("<title>Classical Chinese with return marks</title>")
+  })
+}
+
 test "an order that the marks can't express is reported, and nothing is drawn" with scenarios {
   with_tool(() => {
     expect run_command("-o old.svg", input: "{lesson}text: 春夏秋冬\norder: 3 1 4 2") == refusal(

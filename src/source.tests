@@ -34,6 +34,10 @@ test "the editor's symbols replace the textbook's" {
   }
 }
 
+test "empty parentheses don't make an invisible symbol" {
+  expect parse("level: a ()\ntext: 学\norder: 1").symbols.levels[0][1] == Symbol { text: "()" }
+}
+
 test "a field that's missing, repeated or misplaced is reported" {
   expect problem_in("") == "there's no text: line in the input"
   expect problem_in("order: 1") == "1: order: has to follow a text:"

@@ -3,6 +3,11 @@ fn chosen(level: Size, count: Size) -> Text {
   choose(series, count).map(place => series[place].text).join("")
 }
 
+test "the default series are the textbook's" {
+  written = Symbols.textbook().levels.map(series => series.map(symbol => symbol.text).join(""))
+  expect written == ["一二三四五六七八九十", "上中下", "甲乙丙丁戊己庚辛壬癸", "天地人"]
+}
+
 test "a run takes the first symbols of its series" {
   expect chosen(0, 2) == "一二"
   expect chosen(0, 4) == "一二三四"
