@@ -62,7 +62,6 @@ pub fn assign(runs: [Run], levels: [Series]) -> List<Size> {
       end == 0 or any i in 0..index { assigned[i] == level and top(runs[i]) == end }
     }
 
-    invariant every i in 0..index { can_take(runs, levels, assigned, i, assigned[i]) }
     invariant every i in 0..index {
       every level in 0..assigned[i] { not can_take(runs, levels, assigned, i, level) }
     }
@@ -75,10 +74,6 @@ pub fn assign(runs: [Run], levels: [Series]) -> List<Size> {
 
     var lowest = 0
     if furthest.find_last_where(end => end > top(run)) is some(enclosed) { lowest = enclosed + 1 }
-    prove lowest == 0 or any i in 0..index { assigned[i] == lowest - 1 and top(run) < top(runs[i]) }
-    prove every other: List<Size> {
-      if fits(runs, levels, other) { lowest <= other[index] }
-    }
 
     offset = levels[lowest..].find_where(series => series.size >= run.size)
       else fail NoSeries { run: index, lowest }

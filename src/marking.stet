@@ -88,12 +88,6 @@ pub fn derive(sentence: Sentence, supplied: Symbols) -> Marked {
   claim if fails :crossing(crossing) { returns.is_crossing(sentence.order, crossing) }
   claim if fails :no_link(back) { returns.is_made(sentence.order, back) and back.word_size > 1 }
 
-  prove every other: List<Mark> {
-    if follow(other) == sentence.order { nests(sentence.order) }
-  } by {
-    unfold nests(sentence.order)
-  }
-
   found = returns.find(sentence) catch crossing { fail Refusal.crossing(crossing) }
   if supplied.link is none and found.first_where(back => back.word_size > 1) is some(back) {
     prove every other: List<Mark> {
@@ -109,12 +103,10 @@ pub fn derive(sentence: Sentence, supplied: Symbols) -> Marked {
 
   var marks = mark_words(sentence, found)
   runs = returns.runs(found)
-  proof runs_are_in_text(found, runs, marks.size)
   add_numerals(edit marks, runs, supplied.levels)
   proof if levels.assign(runs, supplied.levels) returns assigned {
     has_steps(sentence)
     series_nest(marks, found, runs, supplied.levels, assigned)
-    only_targets_wait(marks, found, runs, assigned)
     marks_suit(marks, sentence.order, found)
   }
 
@@ -134,25 +126,9 @@ fn mark_words(sentence: Sentence, found: [Return]) -> List<Mark> {
 
   var marks = List.filled(sentence.characters.size, Mark {})
   for at in sentence.silent { marks[at].is_silent = true }
-  for done, back in found {
-    invariant every at, mark in marks {
-      mark.is_silent == sentence.silent.has(at) and mark.numeral is none
-    }
-
-    invariant has_words(marks, found, done)
-
+  for back in found {
     marks[back.to].is_reversed = back.is_reversal
-    spec reversed = marks
-    for at in back.to..back.to + back.word_size - 1 {
-      invariant every other, mark in marks {
-        mark == Mark {
-          ..reversed[other],
-          is_linked: reversed[other].is_linked or back.to <= other < at,
-        }
-      }
-
-      marks[at].is_linked = true
-    }
+    for at in back.to..back.to + back.word_size - 1 { marks[at].is_linked = true }
   }
 
   marks
@@ -179,10 +155,7 @@ fn add_numerals(edit marks: List<Mark>, runs: [Run], series: [Series]) {
 
   assigned = levels.assign(runs, series) catch e { fail Refusal.no_series(runs[e.run], e.lowest) }
   for index, run in runs {
-    invariant marks.size == (old marks).size
-      and every at, mark in marks { Mark { ..mark, numeral: none } == (old marks)[at] }
     invariant are_numbered(marks, runs, index, assigned)
-    invariant every mark in marks { has_symbol(mark, series) }
 
     spec before = marks
     level = assigned[index]
@@ -210,10 +183,6 @@ fn number_run(edit marks: List<Mark>, run: Run, level: Size, series: Series) {
   places = symbols.choose(series, run.size)
   for step, place in places {
     invariant every i in 0..step { marks[run[i]].numeral == Numeral { level, place: places[i] } }
-    invariant every at, mark in marks {
-      mark == (old marks)[at]
-        or (run.has(at) and mark == Mark { ..(old marks)[at], numeral: mark.numeral })
-    }
 
     marks[run[step]].numeral = Numeral { level, place }
   }

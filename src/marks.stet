@@ -75,6 +75,8 @@ pub spec fn crosses_only_by_links(marks: [Mark], order: [Int]) -> Bool {
 pub fn follow(marks: [Mark]) -> List<Size> {
   claim never panics
   claim terminates
+
+  // This is how `marking.derive` knows that its marks read rightly.
   claim every intended: List<Size> {
     if suit(marks, intended) { result == intended }
   }
@@ -84,7 +86,6 @@ pub fn follow(marks: [Mark]) -> List<Size> {
 
   var order = List<Size>(), skipped = List<Size>()
   for at, mark in marks {
-    invariant every waiting in skipped { waiting < at }
     invariant keeps_words_apart(marks, order, skipped, at)
     invariant every intended: List<Size> {
       if suit(marks, intended) { is_going_down(intended, order, skipped, at) }
@@ -98,7 +99,6 @@ pub fn follow(marks: [Mark]) -> List<Size> {
 
     if mark.is_silent or (at > 0 and marks[at - 1].is_linked) { continue }
 
-    proof can_skip(marks, order, skipped, at)
     if mark.says_skip() {
       skipped.push(at)
       continue
@@ -109,7 +109,6 @@ pub fn follow(marks: [Mark]) -> List<Size> {
     read_word(marks, word, edit order)
     while skipped.last() is some(next) and leads_back(marks, word, next) {
       invariant 0 <= word <= at and every waiting in skipped { waiting < at }
-      invariant keeps_words_apart(marks, order, skipped, at + 1)
       invariant every intended: List<Size> {
         if suit(marks, intended) { has_read(intended, order, skipped, at, word) }
       }
@@ -122,6 +121,7 @@ pub fn follow(marks: [Mark]) -> List<Size> {
         goes_back(marks, intended, order, skipped, at, word)
       }
 
+      // The last word skipped is below the others, so reading it crosses none of them.
       proof can_read_last(marks, order, skipped, at + 1)
       word = next
       _ = skipped.pop()
@@ -142,8 +142,6 @@ fn read_word(marks: [Mark], start: Size, edit order: List<Size>) {
   claim order == old order + word_at(marks, start)
 
   for at in start..marks.size {
-    invariant order + word_at(marks, at) == old order + word_at(marks, start)
-
     order.push(at)
     if not marks[at].is_linked { break }
   }

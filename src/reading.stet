@@ -84,8 +84,6 @@ pub proof fn crossing_does_not_nest(order: [Size], step: Int, over: Int) {
   require order[step] < over < reached_by(order, step)
   require order[step + 1] != order[step] + 1
   claim not nests(order)
-
-  unfold nests(order)
 }
 
 // Whether the reader has already read all that they've passed below this step's character.
@@ -100,8 +98,6 @@ pub proof fn nests_by_steps(order: [Size]) {
   require has_no_repeats(order)
   require every step in 0..order.size { leaves_none_behind(order, step) }
   claim nests(order)
-
-  unfold nests(order)
 }
 
 // A late character is read only once all the words that were skipped below it have been.
@@ -114,9 +110,9 @@ pub proof fn nearest_comes_first(order: [Size], at: Int, below: Int) {
   step = step_of(order, at)
   if step_of(order, below) > step {
     if order[step + 1] == at + 1 {
-      prove is_joined(order, at + 1)
       nearest_comes_first(order, at + 1, below)
     } else {
+      // The word ends here with `below` unread, which is a crossing.
       crossing_does_not_nest(order, step, below)
     }
   }
@@ -152,6 +148,7 @@ pub proof fn source_is_below(order: [Size], at: Int) {
   }
 }
 
+// No word is read between a return's two ends.
 pub proof fn source_is_latest(order: [Size], at: Int, start: Int) {
   require has_no_repeats(order),
     starts_word(order, start),

@@ -20,6 +20,7 @@ pub data Return {
 // return to that one would cross this return, and marks can only nest.
 pub data Crossing { from: Size, to: Size, over: Size }
 
+// Whether the order really does what a Crossing says.
 pub spec fn is_crossing(order: [Size], crossing: Crossing) -> Bool {
   crossing.to < crossing.over < crossing.from
     and previous(order, crossing.to) == crossing.from
@@ -118,6 +119,7 @@ pub fn find(sentence: Sentence) -> List<Return> {
     word = at
   }
 
+  // No step left an unread character behind, so no two returns cross.
   proof reading.nests_by_steps(order)
   proof made_returns_nest(order, found)
   found

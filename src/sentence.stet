@@ -32,20 +32,13 @@ pub proof fn has_steps(sentence: Sentence) {
 
   prove every step, at in sentence.order { step_of(sentence.order, at) == step } by {
     first = step_of(sentence.order, at)
-    if first < step {
-      counts_both(sentence.order, first, step)
-    } else if step < first {
-      counts_both(sentence.order, step, first)
-    }
+    if first < step { counts_both(sentence.order, first, step) }
   }
 }
 
 proof fn counts_both(positions: [Size], first: Int, second: Int) {
   require 0 <= first < second < positions.size, positions[first] == positions[second]
   claim times(positions, positions[first]) >= 2
-
-  prove times(positions[..second], positions[first]) >= 1
-  prove times(positions[second..], positions[first]) >= 1
 }
 
 pub fn Sentence.new(characters: [Character], order: [Size], silent: [Size]) -> Sentence {

@@ -22,15 +22,7 @@ spec fn are_numbered(marks: [Mark], runs: [Run], count: Int, assigned: [Size]) -
     }
 }
 
-proof fn runs_are_in_text(found: [Return], runs: [Run], size: Int) {
-  require are_runs_of(found, found.size, runs), every back in found { back.from < size }
-  claim every run in runs {
-    every step, at in run { at < size }
-  } by {
-    prove at <= found[first_of(found, run) + max(step - 1, 0)].from
-  }
-}
-
+// The levels that were chosen for the runs hold of each return's marks.
 proof fn series_nest(
   marks: [Mark],
   found: [Return],
@@ -77,7 +69,6 @@ proof fn return_has_own_series(
     }
   } by {
     returns.run_stays_inside(found, index, run, i)
-    prove inner < outer
   }
 }
 
@@ -93,26 +84,7 @@ spec fn has_words(marks: [Mark], found: [Return], count: Int) -> Bool {
     }
 }
 
-// A numeral only says to skip a character if a return leads to it.
-proof fn only_targets_wait(marks: [Mark], found: [Return], runs: [Run], assigned: [Size]) {
-  require are_runs_of(found, found.size, runs), are_numbered(marks, runs, runs.size, assigned)
-  claim every at in 0..marks.size {
-    if place_at(marks, at) > 0 {
-      any back in found { back.to == at }
-    }
-  }
-
-  prove every run in runs {
-    every step, at in run {
-      if step > 0 {
-        any back in found { back.to == at }
-      }
-    }
-  } by {
-    prove found[first_of(found, run) + step - 1].to == at
-  }
-}
-
+// Marks that show just an order's returns suit it, so `follow` gives that order.
 proof fn marks_suit(marks: [Mark], order: [Size], found: [Return]) {
   require has_no_repeats(order), nests(order), are_made_by(order, order.size, found)
   require every at in order { at < marks.size }
@@ -134,8 +106,6 @@ proof fn marks_suit(marks: [Mark], order: [Size], found: [Return]) {
   prove every back in found {
     is_first_to_lead_back(marks, back.from, back.to)
       and marks[back.to].is_reversed == back.is_reversal
-  } by {
-    reading.source_is_below(order, back.to)
   }
 
   prove every at, mark in marks { mark.is_linked == is_joined(order, at + 1) } by {
@@ -149,12 +119,11 @@ proof fn marks_suit(marks: [Mark], order: [Size], found: [Return]) {
   }
 }
 
+// A joined character is in the word of some return.
 proof fn is_in_a_word(order: [Size], found: [Return], at: Int) {
   require are_made_by(order, order.size, found), is_joined(order, at)
   decreases at
   claim any back in found { back.to < at < back.to + back.word_size }
-
-  prove is_late(order, at - 1)
 
   if is_joined(order, at - 1) { is_in_a_word(order, found, at - 1) }
 }
@@ -162,8 +131,4 @@ proof fn is_in_a_word(order: [Size], found: [Return], at: Int) {
 proof fn joined_needs_link(marks: [Mark], order: [Size], at: Int) {
   require crosses_only_by_links(marks, order), is_joined(order, at)
   claim any mark in marks { mark.is_linked }
-
-  step = step_of(order, at)
-  prove order[step - 1] == at - 1 and any earlier in 0..step - 1 { order[earlier] > at }
-  prove marks.get(at - 1)?.is_linked == true
 }

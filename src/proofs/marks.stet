@@ -64,16 +64,7 @@ proof fn goes_down(marks: [Mark], order: [Size], done: [Int], skipped: [Int], at
   require suit(marks, order), 0 <= at < marks.size, is_going_down(order, done, skipped, at)
   claim can_go_down(marks, order, done, skipped, at)
 
-  if starts_word(order, at) {
-    prove step_of(order, at) >= done.size
-    if not is_late(order, at) {
-      prove order[done.size] >= at
-      prove order[done.size] == at
-      prove not marks[at].is_linked
-      prove word_at(marks, at) == [at]
-      prove has_read(order, done + [at], skipped, at, at)
-    }
-  }
+  if starts_word(order, at) { prove step_of(order, at) >= done.size }
 }
 
 // If a return is due, it's to the word that was skipped last.
@@ -83,11 +74,11 @@ proof fn due_is_last(order: [Size], done: [Int], skipped: [Int], at: Int, word: 
   claim skipped.last() == order[done.size] and source_of(order, order[done.size]) == word
 
   due = order[done.size]
-  prove skipped.has(due)
   last = skipped[skipped.size - 1]
   if due < last { reading.nearest_comes_first(order, due, last) }
 }
 
+// If the marks don't lead back, no return was due.
 proof fn stops_going_back(
   marks: [Mark],
   order: [Size],
@@ -105,6 +96,7 @@ proof fn stops_going_back(
   }
 }
 
+// If the marks lead back, it's to the word that the order has next.
 proof fn goes_back(marks: [Mark], order: [Size], done: [Int], skipped: [Int], at: Int, word: Int) {
   require suit(marks, order), 0 <= word <= at < marks.size, has_read(order, done, skipped, at, word)
   require skipped.size > 0, leads_back(marks, word, skipped[skipped.size - 1])
@@ -177,11 +169,6 @@ spec fn keeps_words_apart(marks: [Mark], done: [Int], skipped: [Int], end: Int) 
     }
 }
 
-proof fn can_skip(marks: [Mark], done: [Int], skipped: [Int], at: Int) {
-  require keeps_words_apart(marks, done, skipped, at), is_start(marks, at)
-  claim keeps_words_apart(marks, done, skipped + [at], at + 1)
-}
-
 proof fn can_read_last(marks: [Mark], done: [Int], skipped: [Int], end: Int) {
   require keeps_words_apart(marks, done, skipped, end), skipped.size > 0
   claim keeps_words_apart(
@@ -190,15 +177,4 @@ proof fn can_read_last(marks: [Mark], done: [Int], skipped: [Int], end: Int) {
     skipped[..skipped.size - 1],
     end,
   )
-
-  last = skipped[skipped.size - 1]
-  word = word_at(marks, last)
-  prove crosses_only_by_links(marks, done + word)
-  prove every at in skipped[..skipped.size - 1] {
-    at + word_at(marks, at).size <= last and is_untouched(marks, done + word, at)
-  }
-
-  prove every start in end..marks.size {
-    if is_start(marks, start) { last + word.size <= start }
-  }
 }

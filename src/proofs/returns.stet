@@ -24,18 +24,13 @@ proof fn ends_with_word(order: [Size], step: Int, end: Int, skipped: [Size], siz
   claim size <= skipped.size
     and skipped[skipped.size - size] == skipped[skipped.size - 1] - size + 1
 
-  if size > 1 {
-    ends_with_word(order, step, end, skipped, size - 1)
-    prove skipped.has(skipped[skipped.size - 1] - size + 1)
-  }
+  if size > 1 { ends_with_word(order, step, end, skipped, size - 1) }
 }
 
 proof fn made_returns_nest(order: [Size], found: [Return]) {
   require reading.has_no_repeats(order), nests(order), are_made_by(order, order.size, found)
   claim are_nested(found)
-  claim every back in found { step_of(order, back.from) >= 0 } by {
-    reading.source_is_below(order, back.to)
-  }
+  claim every back in found { step_of(order, back.from) >= 0 }
 
   prove every j in 0..found.size {
     every i in 0..j {
@@ -60,28 +55,10 @@ proof fn two_returns_nest(order: [Size], first: Int, second: Int) {
     or source_of(order, second) <= first
     or (second < first and source_of(order, first) < source_of(order, second))
 
-  reading.source_is_below(order, first)
   reading.source_is_below(order, second)
   reading.source_is_latest(order, second, first)
   reached = reached_by(order, step_of(order, first))
   if first < second < reached { reading.nearest_comes_first(order, first, second) }
-  source = source_of(order, second)
-  if first < source < reached { reading.nearest_comes_first(order, first, source) }
-}
-
-// Each mark of a run is at one end of a long return: the one at this index.
-spec fn return_at(found: [Return], run: Run, step: Int) -> Int {
-  first_of(found, run) + max(step - 1, 0)
-}
-
-proof fn run_goes_up(found: [Return], run: Run, i: Int, j: Int) {
-  require is_chain(found, run), 0 <= i < j < run.size
-  claim run[j] < run[i]
-
-  prove found[return_at(found, run, j)].to == run[j]
-    and found[return_at(found, run, j)].from == run[j - 1]
-
-  if i < j - 1 { run_goes_up(found, run, i, j - 1) }
 }
 
 proof fn runs_are_apart(found: [Return], chains: [Run]) {
@@ -92,21 +69,6 @@ proof fn runs_are_apart(found: [Return], chains: [Run]) {
     every j in 0..run.size {
       every i in 0..j { run[j] < run[i] }
     }
-  } by {
-    run_goes_up(found, run, i, j)
-  }
-
-  prove every j in 0..chains.size {
-    every i in 0..j {
-      every a, at in chains[i] {
-        every b, other in chains[j] { at != other }
-      }
-    }
-  } by {
-    earlier = found[return_at(found, chains[i], a)]
-    later = found[return_at(found, chains[j], b)]
-    prove at == if a == 0 { earlier.from } else { earlier.to }
-    prove other == if b == 0 { later.from } else { later.to }
   }
 }
 
@@ -117,11 +79,5 @@ pub proof fn run_stays_inside(found: [Return], outer: Int, run: Run, step: Int) 
   decreases run.size - step
   claim found[outer].to < run[run.size - 1] and first_of(found, run) + run.size - 1 <= outer
 
-  inner = found[return_at(found, run, step)]
-  prove run[step] == if step == 0 { inner.from } else { inner.to }
-  if step < run.size - 1 {
-    next = found[return_at(found, run, step + 1)]
-    prove next.from == run[step] and next.to == run[step + 1]
-    run_stays_inside(found, outer, run, step + 1)
-  }
+  if step < run.size - 1 { run_stays_inside(found, outer, run, step + 1) }
 }
