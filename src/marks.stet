@@ -36,7 +36,8 @@ pub fn leads_back(marks: [Mark], from: Size, to: Size) -> Bool {
 // Whether the marks suit an order, character by character. Each one that's returned to is skipped,
 // and its mark answers to the word that's read before it, and to nothing nearer.
 pub spec fn suit(marks: [Mark], order: [Size]) -> Bool {
-  has_no_repeats(order)
+  marks.size <= 1 << 48  // As in any real list, so that `leads_back` can be given it.
+    and has_no_repeats(order)
     and nests(order)
     and (every at in order { at < marks.size })
     and (every at, mark in marks {

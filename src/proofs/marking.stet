@@ -87,7 +87,7 @@ spec fn has_words(marks: [Mark], found: [Return], count: Int) -> Bool {
 // Marks that show just an order's returns suit it, so `follow` gives that order.
 proof fn marks_suit(marks: [Mark], order: [Size], found: [Return]) {
   require has_no_repeats(order), nests(order), are_made_by(order, order.size, found)
-  require every at in order { at < marks.size }
+  require marks.size <= 1 << 48, every at in order { at < marks.size }
   require every at, mark in marks { mark.is_silent == (step_of(order, at) < 0) }
   require has_words(marks, found, found.size)
   require every back in found { back.is_reversal or has_own_series(marks, back) }

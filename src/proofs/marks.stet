@@ -64,7 +64,18 @@ proof fn goes_down(marks: [Mark], order: [Size], done: [Int], skipped: [Int], at
   require suit(marks, order), 0 <= at < marks.size, is_going_down(order, done, skipped, at)
   claim can_go_down(marks, order, done, skipped, at)
 
-  if starts_word(order, at) { prove step_of(order, at) >= done.size }
+  if starts_word(order, at) {
+    prove step_of(order, at) >= done.size
+
+    // A word that isn't late is the next to be read, and is a single character.
+    if not is_late(order, at) {
+      prove order[done.size] >= at
+      prove order[done.size] == at
+      prove not marks[at].is_linked
+      prove word_at(marks, at) == [at]
+      prove has_read(order, done + [at], skipped, at, at)
+    }
+  }
 }
 
 // If a return is due, it's to the word that was skipped last.
