@@ -68,6 +68,7 @@ fn main() -> u8 {
   // After a mistake or a refusal, no picture is printed or saved.
   claim before io.save_or_print(_, _) { render returned _ }
   claim never uses files except [files.read, io.save_or_print]
+  claim never uses Stdout except [cli.read, cli.report, io.save_or_print]
 
   options = cli.read<Options>("kaeriten") catch e { return cli.report(e) }
   out = options.out?.path()
