@@ -34,4 +34,4 @@
   editions break their columns in the same places.
 - Spaces in a text are dropped. Control characters and invisible formatting characters are refused.
 - The first mistake ends the run, and no picture is written, even for the other sentences. The
-  picture is never saved over the input file.
+  picture is never saved over the input file, whether that's named or given by `< FILE`.

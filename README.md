@@ -45,23 +45,37 @@ if the series are too few or too short for it, or if it needs a link and there's
 
 ## What's proved and what's tested
 
-Proved:
-- A sentence is accepted exactly when each of its characters is read once or declared silent.
-  Reading those lists from the file is only tested.
-- A run of long returns that goes back past the end of an earlier run gets a later series, with
-  enough symbols, or the order is refused. Finding the runs, and refusing only when no series is
-  left, are only tested.
-- A sentence is divided into columns that hold each character once and in order, and none is too
-  tall. Drawing them is only tested.
-- Two arrows that pass the same stretch of text are assigned different lanes. Drawing them there
-  is only tested.
+The proofs start from the sentences and symbols that were read from the file, and stop where the
+drawing begins. "Following the marks" means `follow` in src/marks.stet, a reader who is told which
+characters are silent. That it reads as a person would is only tested.
 
-Checked on every run: the program follows the marks that it derived, and draws nothing unless they
-give exactly the supplied order.
+Proved, for sentences of any length:
+- A sentence is accepted exactly when each of its characters is read once or declared silent.
+- Following the derived marks gives exactly the supplied order. Deriving them always ends, and never
+  panics. The program still follows them on every run, but that check can't fail.
+- A long return has one series at both ends, and any numeral between them is from an earlier series.
+  Each run takes the first series that comes after those it encloses and has enough symbols. Every
+  mark is one that there's a symbol for.
+- An order is only refused as crossing if no marks at all would give it, and for a link if none
+  would without one. It's only refused for want of a series if there's no way to choose one for each
+  run, with runs and enclosing as NOTES.md defines them. A refusal for a crossing or a link holds
+  the characters that are at fault. The messages, and the run that's blamed for a series, are only
+  tested.
+- The returns that become arrows are just those that the order makes, and the marks lead along each.
+  In the lanes that they're given, no two share a point, even on the way out from the text and back.
+  That's on a grid of lanes and half characters, in one unbroken column.
+- A sentence is divided into columns that hold each character once and in order, and none is too
+  tall. Where they break is only tested.
+- The page is handed every sentence, in the editor's order. After a mistake or a refusal, no picture
+  is printed or saved.
 
 Only tested:
+- Reading the file, including that no symbol has two meanings, and keeping the picture off the
+  input.
 - Marks match those of well-known textbook sentences. For every order of up to seven characters,
   with any of them silent, a separate model agrees on which can be marked and how the marks read.
-- In the finished SVG, the characters are in order, and the printed marks, numbers and arrows give
-  the supplied reading, for random sentences of up to 50,000 characters.
-- Arrows don't cross.
+- All the drawing. test/read_back.py reads the built program's SVG, for random pages of up to four
+  sentences and for one sentence of 50,000 characters. The title, sentences, characters and
+  punctuation are in order. The printed marks, numbers and arrows give the supplied reading, and
+  just the silent characters are gray. Nothing overlaps, reaches another column or leaves the page,
+  going by the squares that a Japanese font's glyphs fill. No test uses a real font.
