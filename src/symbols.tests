@@ -19,6 +19,12 @@ test "an optional symbol is only used when the run needs it" {
   expect chosen(1, 3) == "上中下"
 }
 
+test "the last optional symbols are the ones that are left out" {
+  series =
+    Series(plain_series("一二") + ["三", "四"].map(text => Symbol { text, is_optional: true }))
+  expect choose(series, 3).map(place => series[place].text) == ["一", "二", "三"]
+}
+
 test "a symbol with two meanings is found" {
   textbook = Symbols.textbook()
   expect textbook.find_ambiguous() is none
