@@ -43,12 +43,24 @@ pub fn Symbols.find_ambiguous(self) -> Text? {
   none
 }
 
+// Symbols come into use from the start of a series, and the optional ones after all the others.
+spec fn is_used_before(series: Series, first: Size, second: Size) -> Bool {
+  require first < series.size and second < series.size
+
+  (series[first].is_optional, first) < (series[second].is_optional, second)
+}
+
 // Chooses the symbols for a run of `count` marks, and returns their places in the series.
 pub fn choose(series: Series, count: Size) -> List<Size> {
   require 1 <= count <= series.size
   claim result.size == count and result[0] == 0
   claim every place in result { place < series.size }
   claim every i in 1..count { result[i - 1] < result[i] }
+
+  // No symbol is left out in favor of one that a reader would expect less.
+  claim every unused in 0..series.size {
+    result.has(unused) or every used in result { is_used_before(series, used, unused) }
+  }
 
   var places = List<Size>(), spare = series.size - count
   for place, symbol in series {
