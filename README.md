@@ -36,7 +36,7 @@ if the picture can't be written.
 | `order` | The characters **in the order that they're read**. Name each by its position in the text, from 1, or by itself if the text has it only once. |
 | `silent` | The characters that aren't read, named in the same way. Each character has to be in `order` or here. |
 | `reversal` | The symbol for reading two neighbors the other way round. The default is レ. |
-| `level` | The symbols for longer returns, with a line for each level of nesting, innermost first. One in parentheses is only used when needed. The default is 一 to 十, 上 (中) 下, 甲 to 癸, and 天 地 人. |
+| `level` | The symbols for longer returns, with a line for each level of nesting, innermost first. Those in parentheses are only used when needed, the earliest first. The default is 一 to 十, 上 (中) 下, 甲 to 癸, and 天 地 人. |
 | `link` | The stroke that joins a compound word, such as 三省, so that a return can lead to it. There's no default. |
 | `title` | A heading, on the right of the page. |
 

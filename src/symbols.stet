@@ -62,12 +62,38 @@ pub fn choose(series: Series, count: Size) -> List<Size> {
     result.has(unused) or every used in result { is_used_before(series, used, unused) }
   }
 
-  var places = List<Size>(), spare = series.size - count
+  // Optional symbols only make up for what the others lack.
+  var places = List<Size>(), lacking = count - series.count(symbol => not symbol.is_optional)
   for place, symbol in series {
-    invariant spare >= 0 and places.size == place - (series.size - count - spare)
-    invariant place == 0 or (places.size > 0 and places[0] == 0)
+    invariant places.size + lacking + series[place..].count(each => not each.is_optional) == count
+    invariant lacking <= series[place..].count(each => each.is_optional)
+    invariant every used in places { used < place }
+    invariant every j in 0..places.size {
+      every i in 0..j { places[i] < places[j] }
+    }
 
-    if symbol.is_optional and spare > 0 { spare -= 1 } else { places.push(place) }
+    invariant place == 0 or (places.size > 0 and places[0] == 0)
+    invariant every unused in 0..place {
+      places.has(unused)
+        or (series[unused].is_optional
+          and lacking <= 0
+          and every used in places { is_used_before(series, used, unused) })
+    }
+
+    invariant lacking >= 0 or every used in places { not series[used].is_optional }
+
+    if symbol.is_optional {
+      if lacking <= 0 { continue }
+      lacking -= 1
+    }
+
+    places.push(place)
+  }
+
+  // Only a choice with no optional symbols is ever cut short.
+  prove places.size == count or every i in 0..places.size { not series[places[i]].is_optional }
+  prove every j in 0..places.size {
+    every i in 0..j { places[i] < places[j] }
   }
 
   places.truncate(count)
