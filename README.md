@@ -54,8 +54,9 @@ Proved, for sentences of any length:
 - Following the derived marks gives exactly the supplied order. Deriving them always ends, and never
   panics. The program still follows them on every run, but that check can't fail.
 - A long return has one series at both ends, and any numeral between them is from an earlier series.
-  Each run takes the first series that comes after those it encloses and has enough symbols. Every
-  mark is one that there's a symbol for.
+  Each run takes the first series that comes after those it encloses and has enough symbols. It
+  takes them from the first, passing over only optional ones that it can do without. Every mark is
+  one that there's a symbol for.
 - An order is only refused as crossing if no marks at all would give it, and for a link if none
   would without one. It's only refused for want of a series if there's no way to choose one for each
   run, with runs and enclosing as NOTES.md defines them. A refusal for a crossing or a link holds

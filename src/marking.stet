@@ -42,6 +42,12 @@ spec fn has_own_series(marks: [Mark], back: Return) -> Bool {
     }
 }
 
+spec fn has_chosen_symbols(marks: [Mark], run: Run, level: Size, series: Series) -> Bool {
+  run.size <= series.size and every step, at in run {
+    marks.get(at)?.numeral == Numeral { level, place: symbols.choose(series, run.size)[step] }
+  }
+}
+
 // Why the marks can't express an order.
 pub type Refusal =
   | crossing(returns.Crossing)
@@ -56,11 +62,12 @@ pub fn derive(sentence: Sentence, supplied: Symbols) -> Marked {
     every mark in result.marks { can_print(mark, supplied) }
   }
 
-  // Each run has the series that `levels.assign` chooses, which is the first that will do.
+  // Each run has the series that `levels.assign` chooses, which is the first that will do, and the
+  // symbols of it that `symbols.choose` does.
   claim if succeeds {
     runs = returns.runs(result.returns)
     levels.assign(runs, supplied.levels) returns assigned and every i, run in runs {
-      every at in run { result.marks[at].numeral?.level == assigned[i] }
+      has_chosen_symbols(result.marks, run, assigned[i], supplied.levels[assigned[i]])
     }
   }
 
@@ -146,6 +153,12 @@ fn add_numerals(edit marks: List<Mark>, runs: [Run], series: [Series]) {
     levels.assign(runs, series) returns assigned and are_numbered(marks, runs, runs.size, assigned)
   }
 
+  claim if succeeds {
+    levels.assign(runs, series) returns assigned and every i, run in runs {
+      has_chosen_symbols(marks, run, assigned[i], series[assigned[i]])
+    }
+  }
+
   claim every mark in marks { has_symbol(mark, series) }
   claim every chosen: List<Size> {
     if fits(runs, series, chosen) { succeeds }
@@ -156,6 +169,9 @@ fn add_numerals(edit marks: List<Mark>, runs: [Run], series: [Series]) {
   assigned = levels.assign(runs, series) catch e { fail Refusal.no_series(runs[e.run], e.lowest) }
   for index, run in runs {
     invariant are_numbered(marks, runs, index, assigned)
+    invariant every i in 0..index {
+      has_chosen_symbols(marks, runs[i], assigned[i], series[assigned[i]])
+    }
 
     spec before = marks
     level = assigned[index]
@@ -179,6 +195,7 @@ fn number_run(edit marks: List<Mark>, run: Run, level: Size, series: Series) {
   }
 
   claim every at in run { place_at(marks, at) < series.size }
+  claim has_chosen_symbols(marks, run, level, series)
 
   places = symbols.choose(series, run.size)
   for step, place in places {
