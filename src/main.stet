@@ -24,12 +24,15 @@ Options is cli.Cli {
 fn render(input: [u8], format: page.Format) -> Text {
   // Nothing is drawn unless all the sentences could be marked, and they keep the editor's order.
   claim before page.draw(_, drawn, supplied, _) {
-    any source.parse(_) returned given {
-      supplied == given.symbols
+    any source.parse(bytes) returned given {
+      bytes == input
+        and supplied == given.symbols
         and drawn.size == given.entries.size
         and every i, marked in drawn { marked.sentence == given.entries[i].sentence }
     }
   }
+
+  claim if succeeds { page.draw returned result }
 
   parsed = source.parse(input)
   var sentences = List<Marked>()
