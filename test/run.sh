@@ -35,6 +35,9 @@ for name in in alias; do
   diff in kept
 done
 
+"$PROGRAM" in >> in 2> err && { echo 'the picture was added to the input'; exit 1; }
+diff in kept
+
 expect_exit 0 "$PROGRAM" -o redirected.svg < in
 diff printed redirected.svg
 cat in | expect_exit 0 "$PROGRAM" /dev/stdin
