@@ -25,21 +25,46 @@ mv out printed
 expect_exit 0 "$PROGRAM" in -o saved.svg
 diff printed saved.svg
 
-# The input is kept, whether it's named or redirected, and whatever name the output has for it.
-cp in kept
-ln -s in alias
-for name in in alias; do
-  expect_exit 2 "$PROGRAM" in -o "$name"
-  expect_exit 2 "$PROGRAM" -o "$name" < in
-  expect_text err 'would overwrite the input'
-  diff in kept
+# The input is kept, however it's given, and however the picture is sent to it.
+{ echo '# A comment.'; cat in; } > kept
+cp kept lesson
+ln -s lesson soft
+ln lesson hard
+after_a_line() { read -r _ && "$@"; }
+failed=
+for reading in \
+  '"$PROGRAM" lesson' '"$PROGRAM" soft' '"$PROGRAM" < lesson' '"$PROGRAM" - < lesson' \
+  '"$PROGRAM" /dev/stdin < lesson' '"$PROGRAM" 0<> lesson' 'after_a_line "$PROGRAM" < lesson'
+do
+  for writing in \
+    '-o lesson' '-o soft' '-o hard' '>> lesson' '1<> hard' '-o - >> soft' '-o /dev/stdout >> lesson'
+  do
+    code=0
+    eval "$reading $writing" 2> err || code=$?
+    if [ "$code" != 2 ] || ! grep -q 'would overwrite the input' err || ! cmp -s lesson kept; then
+      echo "not refused: $reading $writing"
+      failed=yes
+      cp kept lesson
+      ln -f lesson hard
+    fi
+  done
+
+  # Any other file may have the picture.
+  for writing in '-o other' '> other' '-o other >> lesson'; do
+    rm -f other
+    eval "$reading $writing"
+    diff printed other
+  done
 done
 
-"$PROGRAM" in >> in 2> err && { echo 'the picture was added to the input'; exit 1; }
-diff in kept
+test -z "$failed"
 
-expect_exit 0 "$PROGRAM" -o redirected.svg < in
-diff printed redirected.svg
+# A device that's both the input and the output, as a terminal is, isn't a file to be kept.
+code=0
+"$PROGRAM" < /dev/null > /dev/null 2> err || code=$?
+test "$code" = 1
+expect_text err "there's no text:"
+
 cat in | expect_exit 0 "$PROGRAM" /dev/stdin
 diff printed out
 
