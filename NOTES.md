@@ -34,4 +34,5 @@
   editions break their columns in the same places.
 - Spaces in a text are dropped. Control characters and invisible formatting characters are refused.
 - The first mistake ends the run, and no picture is written, even for the other sentences. The
-  picture is never saved over the input file, whether that's named or given by `< FILE`.
+  picture is never written to the input file, whether the two are named or redirected. That can't
+  save one that's piped in, as in `cat in | kaeriten -o in`, or that the shell empties with `> in`.

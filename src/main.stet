@@ -59,12 +59,20 @@ data Input { bytes: List<u8>, file: system.Stat? }
 // With no path, it reads standard input, which is a file too after `< FILE`.
 fn read_input(path: Path?) -> Input {
   opened = if path is some(name) { io.open(name) } else { io.open_stdin() }
-  some(file) = opened else return Input { bytes: io.read_stdin(), file: none }
+  some(file) = opened else return Input { bytes: io.read_stdin(), file: stat_stream("/dev/stdin") }
   Input { bytes: file.read_all(), file: file.stat() }
 }
 
-fn Input.is_at(self, path: Path) -> Bool {
-  @file is some(file) and io.stat(path) is some(there) and file.is_same_file(there)
+// With no path, it asks about standard output, which is a file too after `>> FILE`. A terminal can
+// be both the input and the output, so only a regular file counts.
+fn Input.is_at(self, path: Path?) -> Bool {
+  output = if path is some(name) { io.stat(name) } else { stat_stream("/dev/stdout") }
+  @file is some(file) and file.kind is :file and output is some(there) and file.is_same_file(there)
+}
+
+// The standard streams still work on a system that won't say what's behind them.
+fn stat_stream(path: Path) -> system.Stat? {
+  io.stat(path) catch _ { none }
 }
 
 fn main() -> u8 {
@@ -76,10 +84,8 @@ fn main() -> u8 {
   options = cli.read<Options>("kaeriten") catch e { return cli.report(e) }
   out = options.out?.path()
   input = read_input(options.file?.path()) catch e { return report(2, "{e}") }
-  if out is some(to) {
-    is_same = input.is_at(to) catch e { return report(3, "{e}") }
-    if is_same { return report(2, "the picture would overwrite the input") }
-  }
+  is_same = input.is_at(out) catch e { return report(3, "{e}") }
+  if is_same { return report(2, "the picture would overwrite the input") }
 
   format = page.Format { edition: options.edition, height: options.height }
   picture = render(input.bytes, format) catch problem {
