@@ -68,3 +68,7 @@ test "an order that doesn't fit its text is reported" {
     == "2: the text has 不 more than once, so give its number: 1 or 3"
   expect problem_in("{text} -1") == "2: -1 is neither a number nor one character of the text"
 }
+
+test "a symbol that's invisible is refused" {
+  expect problem_in("reversal: \u{3164}\ntext: 読書\norder: 2 1") == "1: U+3164 can't be printed"
+}
