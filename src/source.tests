@@ -72,3 +72,33 @@ test "an order that doesn't fit its text is reported" {
 test "a symbol that's invisible is refused" {
   expect problem_in("reversal: \u{3164}\ntext: 読書\norder: 2 1") == "1: U+3164 can't be printed"
 }
+
+// Each place where something that's printed by itself can be given, with @ standing for it.
+const slots: List<Text> = [
+  "reversal: @\ntext: 学\norder: 1",
+  "reversal:@\ntext: 学\norder: 1",
+  "link：@\ntext: 学\norder: 1",
+  "level: a @\ntext: 学\norder: 1",
+  "level: a\t@@\ntext: 学\norder: 1",
+  "level: a (@)\ntext: 学\norder: 1",
+  "text: 学\u{3000}@\norder: 2 1",
+  "text:@学\norder: 2 1",
+]
+
+test "nothing that Unicode calls invisible can be a symbol or a character" {
+  slot = each(slots)
+  expect problem_in(slot.replace("@", "字")) == "none"
+  for code in 0..=0x10ffff {
+    if Char.of(u32(code)) is some(c) and unicode.is_default_ignorable(c) {
+      expect problem_in(slot.replace("@", "{c}"))
+        == "1: U+{code.hex(4).upper_ascii()} can't be printed"
+    }
+  }
+}
+
+test "a variation selector may choose the form of a character or a symbol" {
+  selector = each("\u{fe00}", "\u{fe0f}", "\u{e0100}", "\u{e01ef}")
+  source = parse("reversal: ∨{selector}\ntext: 葛{selector}城\norder: 城 葛{selector}")
+  expect source.symbols.reversal == "∨{selector}"
+  expect source.entries[0].sentence.characters[0].glyph == "葛{selector}"
+}
