@@ -32,7 +32,8 @@
   leads to at each break.
 - A column ends early, though no less than half full, if that avoids splitting a return. Both
   editions break their columns in the same places.
-- Spaces in a text are dropped. Control characters and invisible formatting characters are refused.
+- Spaces in a text are dropped. Control characters and invisible ones are refused, except for a
+  variation selector straight after a character or a symbol that isn't punctuation.
 - The first mistake ends the run, and no picture is written, even for the other sentences. The
   picture is never written to the input file, whether the two are named or redirected. That can't
   save one that's piped in, as in `cat in | kaeriten -o in`, or that the shell empties with `> in`.

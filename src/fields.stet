@@ -24,7 +24,7 @@ pub fn parse(input: [u8]) -> List<Field> {
 }
 
 fn parse_field(line: Int, content: Str) -> Field {
-  if content.char_list().first_where(c => is_unprintable(c)) is some(c) {
+  if find_unprintable(content) is some(c) {
     fail Problem { line, message: "U+{Int(c).hex(4).upper_ascii()} can't be printed" }
   }
 
@@ -40,7 +40,30 @@ fn unknown_key(line: Int) -> Problem {
   Problem { line, message: "a line has to begin with one of {keys}" }
 }
 
-// SVG can't hold most of these, and the rest are invisible, so they'd throw the editor's count off.
+fn find_unprintable(content: Str) -> Char? {
+  var previous = ' '
+  for c in content.chars {
+    if is_unprintable(c) and not selects_variant(previous, c) { return c }
+    previous = c
+  }
+
+  none
+}
+
+// SVG can't hold most of these. The rest are invisible, so they'd throw the editor's count off, or
+// make a mark that nobody can see.
 fn is_unprintable(c: Char) -> Bool {
-  c != '\t' and (unicode.category(c) is :control | :format or c is '\u{fffe}' | '\u{ffff}')
+  c != '\t'
+    and (unicode.category(c) is :control | :format
+      or unicode.is_default_ignorable(c)
+      or c is '\u{fffe}' | '\u{ffff}')
+}
+
+// A variation selector is part of the character before it. After a space, a key's colon or an
+// optional symbol's parenthesis, it would be printed by itself.
+fn selects_variant(base: Char, c: Char) -> Bool {
+  c is '\u{fe00}'..='\u{fe0f}' | '\u{e0100}'..='\u{e01ef}'
+    and not (base.is_space()
+      or is_unprintable(base)
+      or unicode.category(base).label.starts_with("P"))
 }
