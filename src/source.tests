@@ -102,3 +102,12 @@ test "a variation selector may choose the form of a character or a symbol" {
   expect source.symbols.reversal == "∨{selector}"
   expect source.entries[0].sentence.characters[0].glyph == "葛{selector}"
 }
+
+test "circled numbers can be a series beside plain ones" {
+  expect problem_in("level: 1 2\nlevel: ① ②\ntext: 学\norder: 1") == "none"
+}
+
+test "a variation selector doesn't make a second series" {
+  expect problem_in("level: 一 二\nlevel: 一\u{e0100} 二\u{e0100}\ntext: 学\norder: 1")
+    == "the symbol 一\u{e0100} would have two meanings"
+}
