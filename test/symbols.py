@@ -1,0 +1,45 @@
+#!/usr/bin/env python3
+"""Tries the built program on all of Unicode's other forms of a symbol, going by Python's tables."""
+import os
+import subprocess
+import sys
+import unicodedata
+
+NAMES = {chr(code): unicodedata.name(chr(code), "") for code in range(sys.maxunicode + 1)}
+
+
+def run(source):
+    command = [os.environ["PROGRAM"]]
+    return subprocess.run(command, input=source, capture_output=True, encoding="utf-8")
+
+
+def can_tell_apart(first, second):
+    done = run(f"reversal: back\nlevel: {first} inner\nlevel: {second} outer\ntext: 学\norder: 1")
+    assert done.returncode == 0 or "would have two meanings" in done.stderr, (first, done.stderr)
+    return done.returncode == 0
+
+
+def check_forms():
+    """A circle or a box makes another symbol. A change of size, width or style doesn't."""
+    wrong = []
+    for form, name in NAMES.items():
+        # The Hangul fillers are invisible, so they're refused as any symbol.
+        if not unicodedata.decomposition(form) or name.endswith("HANGUL FILLER"):
+            continue
+        plain = unicodedata.normalize("NFKC", form)
+        # A level: line would read these as several symbols, or as an optional one.
+        if plain == form or " " in plain or plain.startswith("("):
+            continue
+        if can_tell_apart(plain, form) != name.startswith(("CIRCLED ", "SQUARED ")):
+            wrong.append(form)
+    assert not wrong, f"{len(wrong)} forms: {''.join(wrong[:20])}"
+
+
+def check_variants():
+    selectors = [c for c, name in NAMES.items() if name.startswith("VARIATION SELECTOR")]
+    wrong = [c for c in selectors if can_tell_apart("一", "一" + c) or can_tell_apart("①" + c, "①")]
+    assert selectors and not wrong, f"{len(wrong)} variation selectors"
+
+
+check_forms()
+check_variants()
