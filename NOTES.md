@@ -25,7 +25,9 @@
 - A run encloses everything that's read while one of its marks waits. So in 恥中功名不上レ顕二于天下一,
   the run that starts at 不 takes a later series than 一 二, though it starts above them.
 - A run takes the first series that comes after all those it encloses and has enough symbols.
-- Any `level:` line replaces all the default series. No symbol may have two meanings.
+- Any `level:` line replaces all the default series. No symbol may have two meanings. Two forms of
+  one character, such as 一 and ㆒, are the same symbol, unless one is in a circle or a box. Characters
+  that merely look alike, such as 二 and ニ, are left to the editor.
 - A compound word's mark and arrows are at its first character.
 - The marks edition doesn't show which characters are silent, as textbooks don't.
 - Arrows show returns only. One that's split between columns has the number of the character that it

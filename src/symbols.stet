@@ -28,19 +28,37 @@ pub fn Symbols.textbook() -> Symbols {
 
 fn plain_series(glyphs: Str) -> Series { glyphs.char_list().map(c => Symbol { text: "{c}" }) }
 
-// Returns a symbol that has two meanings, which a reader couldn't tell apart. Compatibility forms
-// count as the same, since Unicode has both 一 and a return mark ㆒ that looks like it.
+// Returns a symbol that has two meanings, which a reader couldn't tell apart.
 pub fn Symbols.find_ambiguous(self) -> Text? {
   var texts: List<Text> = [@reversal]
   if @link is some(link) { texts.push(link) }
   for series in @levels { texts.append(series.map(symbol => symbol.text)) }
 
-  var seen = Set<Text>()
+  var seen = Set<Look>()
   for text in texts {
-    if not seen.add(unicode.nfkc(text)) { return text }
+    if not seen.add(look_of(text)) { return text }
   }
 
   none
+}
+
+// What a reader knows a symbol by. Its size and style don't count, so Unicode's return mark ㆒ is
+// just 一, but a circle or a box does, so ① isn't 1.
+data Look { plain: Text, framed: List<Char> }
+
+fn look_of(text: Str) -> Look {
+  visible = text.char_list().filter(c => not unicode.is_default_ignorable(c))
+  Look {
+    plain: unicode.nfkc(visible.map(c => "{c}").join("")),
+    framed: visible.filter(c => is_framed(c)),
+  }
+}
+
+// The characters that NFKC takes out of a circle or a box.
+fn is_framed(c: Char) -> Bool {
+  is_circled = c is '①'..='⑳' | 'Ⓐ'..='⓪' | '〶' | '㉄'..='㉇' | '㉑'..='㉾' | '㊀'..='㊿'
+    | '㋐'..='㋾' | '🄫'..='🄮' | '🉐' | '🉑'
+  is_circled or c is '🄰'..='🅏' | '🈁'..='🈻'
 }
 
 // Symbols come into use from the start of a series, and the optional ones after all the others.
