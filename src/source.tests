@@ -34,6 +34,11 @@ test "the editor's symbols replace the textbook's" {
   }
 }
 
+test "an optional symbol's parentheses needn't be the same width" {
+  expect parse("level: 上 (中） 下\ntext: 学\norder: 1").symbols.levels[0][1]
+    == Symbol { text: "中", is_optional: true }
+}
+
 test "empty parentheses don't make an invisible symbol" {
   expect parse("level: a ()\ntext: 学\norder: 1").symbols.levels[0][1] == Symbol { text: "()" }
 }
