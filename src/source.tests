@@ -39,6 +39,27 @@ test "an optional symbol's parentheses needn't be the same width" {
     == Symbol { text: "中", is_optional: true }
 }
 
+test "any colon, space, parenthesis or digit may be full-width" (widened: [Bool; 64]) {
+  narrow = "link: ―\nlevel: 上 (中) (次) 下\ntext: 不為児孫買美田而已矣\norder: 3 4 2 6 7 5 1\nsilent: 8 9 10"
+  var mixed = "", count = 0
+  for c in narrow.chars {
+    var typed = c
+    if c is ' ' | ':' | '(' | ')' | '0'..='9' {
+      if widened[count] {
+        typed = if c == ' ' { '\u{3000}' } else { full_width(c) }
+      }
+
+      count += 1
+    }
+
+    mixed.push_char(typed)
+  }
+
+  expect parse(mixed) == parse(narrow)
+}
+
+fn full_width(c: Char) -> Char { Char.of(u32(Int(c) + 0xfee0)) else panic("it's ASCII") }
+
 test "empty parentheses don't make an invisible symbol" {
   expect parse("level: a ()\ntext: 学\norder: 1").symbols.levels[0][1] == Symbol { text: "()" }
 }
