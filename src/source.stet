@@ -70,7 +70,7 @@ fn parse_symbol(field: Field) -> Text {
 
 fn parse_series(field: Field) -> Series {
   listed = unicode.words(field.value).map(word => {
-    inside = between(word, "(", ")") else between(word, "（", "）")
+    inside = in_parentheses(word)
     Symbol { text: inside else word, is_optional: inside is not none }
   })
 
@@ -79,8 +79,10 @@ fn parse_series(field: Field) -> Series {
   )
 }
 
-fn between(word: Str, open: Str, close: Str) -> Str? {
-  inside = try (try word.strip_prefix(open)).strip_suffix(close)
+// Either parenthesis may be full-width.
+fn in_parentheses(word: Str) -> Str? {
+  rest = try (word.strip_prefix("(") else word.strip_prefix("（"))
+  inside = try (rest.strip_suffix(")") else rest.strip_suffix("）"))
   if inside.is_empty() { none } else { inside }
 }
 
