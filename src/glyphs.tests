@@ -13,6 +13,11 @@ test "stops are moved, and brackets and dashes are turned" {
   expect drawn(each("？", "一", "(a")).starts_with("<text")
 }
 
+test "a stroke runs down the column, whether it was typed across or already upright" {
+  expect drawn("─").starts_with(`<g transform="rotate(90 0 100)">`)
+  expect drawn(each("︱", "﹁")).starts_with("<text")
+}
+
 test "a wide symbol is shrunk, and markup is escaped" {
   expect drawn("<ii>").contains(`font-size="20" fill="red">&lt;ii&gt;</text>`)
 }
