@@ -1,11 +1,12 @@
 #!/usr/bin/env python3
-"""Tries the built program on all of Unicode's other forms of a symbol, going by Python's tables."""
+"""Tries the built program on Unicode's many forms of the symbols, going by Python's tables."""
 import os
+import re
 import subprocess
 import sys
 import unicodedata
 
-NAMES = {chr(code): unicodedata.name(chr(code), "") for code in range(sys.maxunicode + 1)}
+NAMES = {c: name for c in map(chr, range(sys.maxunicode + 1)) if (name := unicodedata.name(c, ""))}
 
 
 def run(source):
@@ -41,5 +42,29 @@ def check_variants():
     assert selectors and not wrong, f"{len(wrong)} variation selectors"
 
 
+def is_turned(link):
+    done = run(f"link: {link}\ntext: 三省身\norder: 3 1 2")
+    assert f">{link}<" in done.stdout, (link, done.stderr)
+    return "rotate(90" in done.stdout
+
+
+def check_strokes():
+    """Whatever line is the link, it runs down the column. Nothing that's vertical is turned."""
+    line = r"BOX DRAWINGS (LIGHT|HEAVY|DOUBLE)( \w+ DASH)? "
+    across = line + "HORIZONTAL|HORIZONTAL LINE EXTENSION|MINUS SIGN|(FULLWIDTH )?TILDE"
+    across += "|.*PROLONGED SOUND MARK"
+    down = line + "VERTICAL|(FULLWIDTH )?VERTICAL LINE|.* LINKING MARK|.* FOR VERTICAL .*"
+    wrong = []
+    for c, name in NAMES.items():
+        if re.fullmatch(down, name):
+            if is_turned(c):
+                wrong.append(c)
+        elif re.fullmatch(across, name) or unicodedata.category(c) == "Pd":
+            if not is_turned(c):
+                wrong.append(c)
+    assert not wrong, f"{len(wrong)} strokes: {''.join(wrong)}"
+
+
 check_forms()
 check_variants()
+check_strokes()
