@@ -11,10 +11,14 @@ pub type Shape =
   | closing  // It's turned, and then fills the top half.
   | stroke   // It's turned, and fills the square.
 
+// These run along the line of text as a dash does, though Unicode doesn't class them as dashes.
+const other_strokes = "ーｰ…‥−~～⎯─━═┄┅┈┉╌╍"
+
 pub fn shape(text: Str) -> Shape {
   [c] = text.char_list() else return :upright
   if c is '、' | '。' | '，' | '．' { return :stop }
-  if c is 'ー' | '…' | '‥' { return :stroke }
+  if c is '︗' | '︘' | '︱'..='﹈' { return :upright }  // These forms are already vertical.
+  if other_strokes.contains(text) { return :stroke }
   match unicode.category(c) {
     :open_punctuation => :opening
     :close_punctuation => :closing
