@@ -20,3 +20,9 @@ test "a numeral is set above a reversal, below the character and on its left" {
   expect body.contains(`x="-15" y="193" font-size="15" fill="#1c1917">一<`)
   expect body.contains(`x="-15" y="207" font-size="15" fill="#1c1917">レ<`)
 }
+
+test "a half-width bracket is centered in the half square that it's given" {
+  body = whole("従心所(欲)", [1, 3, 2, 0]).body.xml()
+  expect body.contains(`y="207" font-size="15" fill="#1c1917">レ<`)
+  expect body.contains("rotate(90 0 220)") and body.contains("rotate(90 0 280)")
+}
