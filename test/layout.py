@@ -2,6 +2,7 @@
 import collections
 import itertools
 import re
+import unicodedata
 
 Box = collections.namedtuple("Box", "left top right bottom what")
 
@@ -49,10 +50,13 @@ def text_box(item, transform):
     if item.text in "、。":
         dx, dy = numbers_in(transform)
         return Box(x - half + dx, y + size / 10 + dy, x - size / 10 + dx, y + half + dy, what)
-    if item.text in "「『」―…":
+    category = unicodedata.category(item.text[0])
+    if category in ("Ps", "Pe") or item.text in "―…":
         assert transform == f"rotate(90 {x} {y})"
-        top = 0 if item.text in "「『" else -half
-        bottom = 0 if item.text == "」" else half
+        if unicodedata.east_asian_width(item.text) in ("Na", "H"):
+            top, bottom = 1 - size / 4, size / 4 - 1  # A half-width glyph is centered.
+        else:
+            top, bottom = 0 if category == "Ps" else -half, 0 if category == "Pe" else half
         half_width = size / 10 if item.text in "―…" else half
         return Box(x - half_width, y + top, x + half_width, y + bottom, what)
     return around([(x, y)], what, half)

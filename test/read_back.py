@@ -21,8 +21,7 @@ NUMERALS = {
     for level, series in enumerate(SERIES)
     for place, symbol in enumerate(series)
 }
-BEFORE = ["", "", "", "「", "「『"]
-AFTER = ["", "、", "。", "」", "。」", "」、", "？", "……"]
+OPENING, CLOSING = "「『（《【([{｢", "」』）》】)]}｣"
 INK, GRAY = "#1c1917", "#9a938c"
 
 
@@ -45,6 +44,12 @@ def nested_order(size, rng):
     return order
 
 
+def punctuated(glyph, rng):
+    before = rng.choices(OPENING, k=rng.choice([0, 0, 0, 1, 2]))
+    after = rng.choices("、。？…" * 2 + CLOSING, k=rng.randint(0, 3))
+    return "".join([*before, glyph, *after])
+
+
 class Sentence:
     """A random sentence. `written` has its punctuation too, and `text` doesn't."""
 
@@ -53,8 +58,7 @@ class Sentence:
         self.order = nested_order(size, rng)
         self.silent = set(range(size)) - set(self.order)
         self.written = "".join(
-            rng.choice(BEFORE) + glyph + rng.choice(AFTER) if rng.random() < 0.3 else glyph
-            for glyph in self.text
+            punctuated(glyph, rng) if rng.random() < 0.3 else glyph for glyph in self.text
         )
 
 
@@ -205,5 +209,5 @@ def check(title, sizes, height, rng):
 rng = random.Random(1)
 for _ in range(200):
     sizes = [rng.randint(1, 40) for _ in range(rng.randint(1, 4))]
-    check(rng.choice(["", "論語", "「故事」<成語>"]), sizes, rng.randint(1, 12), rng)
+    check(rng.choice(["", "論語", "「故事」<成語>(一)"]), sizes, rng.randint(1, 12), rng)
 check("", [50_000], 20, rng)  # Three times the length of the Analects, as one sentence.
