@@ -33,12 +33,13 @@ pub data Style { role: Str, size: Int, color: Str }
 // Draws text in the square whose center is at (x, y), and shrinks it if it's too wide for that.
 pub fn draw(text: Str, x: Int, y: Int, style: Style) -> Html {
   size = (style.size * 2).ceil_div(max(unicode.display_width(text), 2))
-  baseline = y + size * 38 / 100  // A Japanese font has 88% of its square above the baseline.
+  center = y + bracket_offset(text, size)
+  baseline = center + size * 38 / 100  // A Japanese font has 88% of its square above the baseline.
   shift = size * 6 / 10
   transform = match shape(text) {
     :upright => ""
     :stop => "translate({shift} {-shift})"
-    :opening | :closing | :stroke => "rotate(90 {x} {y})"
+    :opening | :closing | :stroke => "rotate(90 {x} {center})"
   }
 
   element: Html = """
@@ -46,4 +47,15 @@ pub fn draw(text: Str, x: Int, y: Int, style: Style) -> Html {
     """
 
   if transform.is_empty() { "{element}\n" } else { "<g transform=\"{transform}\">{element}</g>\n" }
+}
+
+// A half-width bracket would be in the middle of its square, so it's moved into the half that a
+// full-width one fills.
+fn bracket_offset(text: Str, size: Int) -> Int {
+  if unicode.display_width(text) > 1 { return 0 }
+  match shape(text) {
+    :opening => size / 4
+    :closing => -size / 4
+    :upright | :stop | :stroke => 0
+  }
 }
