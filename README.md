@@ -11,8 +11,8 @@ the marks. To see either, you need a Japanese font.
     printf 'text: 読書\norder: 2 1\n' | tmp/main
 
 `--height` is the most characters in a column, 10 by default. The exit code is 1 for a mistake in
-the input or an order that the marks can't express, 2 for a bad option or an unreadable file, and 3
-if the picture can't be written.
+the input or an order that the marks can't express, 2 for a bad option, an unreadable file or an
+output that's the input, and 3 if the picture can't be written.
 
 ## The input
 
@@ -68,15 +68,17 @@ Proved, for sentences of any length:
 - A sentence is divided into columns that hold each character once and in order, and none is too
   tall. Where they break is only tested.
 - The page is handed every sentence, in the editor's order. After a mistake or a refusal, no picture
-  is printed or saved.
+  is printed or saved. That what's printed or saved is that page is only tested.
 
 Only tested:
-- Reading the file, including that no symbol has two meanings, and keeping the picture off the
-  input.
+- Reading the file, including that no symbol is invisible or has two meanings, and keeping the
+  picture off the input. test/symbols.py tries Unicode's other forms of each character as symbols,
+  and its lines and dashes as the link.
 - Marks match those of well-known textbook sentences. For every order of up to seven characters,
   with any of them silent, a separate model agrees on which can be marked and how the marks read.
-- All the drawing. test/read_back.py reads the built program's SVG, for random pages of up to four
-  sentences and for one sentence of 50,000 characters. The title, sentences, characters and
-  punctuation are in order. The printed marks, numbers and arrows give the supplied reading, and
-  just the silent characters are gray. Nothing overlaps, reaches another column or leaves the page,
-  going by the squares that a Japanese font's glyphs fill. No test uses a real font.
+- All the drawing, from looking up each mark's symbol on. test/read_back.py reads the built
+  program's SVG, for random pages of up to four sentences and for one sentence of 50,000 characters.
+  The title, sentences, characters and punctuation are in order. The printed marks, numbers and
+  arrows give the supplied reading, and just the silent characters are gray. Nothing overlaps,
+  reaches another column or leaves the page, going by the squares that a Japanese font's glyphs
+  fill. No test uses a real font.
