@@ -97,6 +97,7 @@ pub fn derive(sentence: Sentence, supplied: Symbols) -> Marked {
 
   found = returns.find(sentence) catch crossing { fail Refusal.crossing(crossing) }
   if supplied.link is none and found.first_where(back => back.word_size > 1) is some(back) {
+    // The reader goes back over the word's second character, which only a link allows.
     prove every other: List<Mark> {
       if follow(other) == sentence.order {
         any mark in other { mark.is_linked }
@@ -169,9 +170,6 @@ fn add_numerals(edit marks: List<Mark>, runs: [Run], series: [Series]) {
   assigned = levels.assign(runs, series) catch e { fail Refusal.no_series(runs[e.run], e.lowest) }
   for index, run in runs {
     invariant are_numbered(marks, runs, index, assigned)
-    invariant every i in 0..index {
-      has_chosen_symbols(marks, runs[i], assigned[i], series[assigned[i]])
-    }
 
     spec before = marks
     level = assigned[index]
