@@ -1,30 +1,31 @@
 # Notes
 
 ## Open questions
-- **Characters that are read twice** (未, 将, 当 and the like). The spec gives each character one
-  place in the order, or none, so an order that names one twice is reported. An editor can give
-  its second reading, which is the one that carries the mark.
-- **Compound words.** Textbooks return to a word such as 三省 by joining its characters with a
-  stroke, which the spec doesn't mention. Such an order is reported, unless the editor supplies a
-  symbol for that stroke. Should a stroke also pass over a silent character, as in 撫而育之 read as
-  之 撫 育? Today it can't, and that order is reported as crossing.
-- **Should series be reused when they run out?** The spec only asks that an enclosing return have a
-  different series. The program asks more, in two ways, and so refuses some orders that could be
-  read. The alternative is to relax each for just those orders, and print unusual marks.
-  - The series has to be a later one. With only 一 二 and then 甲 乙 丙, `3 5 6 4 2 7 1` is refused,
-    though 一 二 could go round 甲 乙 丙.
-  - A run encloses all that's read while it waits, as in textbooks. With only 一 二,
-    恥二功名不一レ顕二天下一 is refused. So is `2 8 9 7 10 6 11 5 12 4 3 1` with the defaults.
+- **Should a closing bracket ever wait?** The rule for the written-out reading only brings one
+  sooner. So where a character below a pair is read before those inside it, the pair closes early:
+  「読」書, read as 書 読, is written 「」書読. The program follows the rule as it's given.
 
 ## Rules that must always hold
-1. A reader who follows the marks reads the characters in exactly the order that I supplied, and
-   never reads one that I declared silent.
+1. A reader who follows the marks and the kana reads the characters in exactly the order that I
+   supplied, and never reads one that I declared silent.
 2. A long return that encloses another uses a later series of symbols than the one inside it.
-3. If the marks can't express my order, I'm told why, and get no picture. If they can, within rule 2
-   and the rules below, I get one.
-4. My characters are printed once each and never rearranged: top to bottom, then right to left.
+3. If the marks can express my order, I get a picture. If they can't, I'm told why, and get none.
+   Only the marks that these notes describe count, since others would mislead a pupil. So these are
+   all the grounds for refusing an order:
+   - Two of its returns would cross. That includes a word with a silent character inside it, as a
+     link never passes over one.
+   - It returns to a compound word that has a character that's read twice.
+   - It returns to a compound word, and I gave no `link:`, which has no default.
+   - My series are too few or too short. They're never reused when they run out.
+4. In a picture, my characters are printed once each and never rearranged: top to bottom, then right
+   to left.
 5. No character drops out of the reading unless I declared it silent.
 6. Guide arrows lead where the marks do, and never overlap or cross each other.
+7. The written-out reading is what a pupil gets by following the printed marks and kana: my order
+   exactly, with nothing dropped or repeated, and all my punctuation in order.
+8. `--reading` refuses just the files that the picture does.
+9. Every kana is printed once, beside its own character, overlapping nothing.
+10. A file without kana gives exactly the picture that it did before there were kana.
 
 ## Other rules
 - A reversal only joins two neighbors, and always does. A return over a silent character, or from a
@@ -38,17 +39,25 @@
   one character, such as 一 and ㆒, are the same symbol, unless one is in a circle or a box. Characters
   that merely look alike, such as 二 and ニ, are left to the editor.
 - A compound word's mark and arrows are at its first character.
+- A character that's read twice has the marks and arrows of its second reading. Its two numbers are
+  one above the other, with the first on top.
+- Furigana and a second reading start level with the top of their character. Punctuation after a
+  character comes below the kana on its right.
+- Arrows and numbers make room for kana all through a sentence, so that they stay in line.
+- A `kana:` line may have no items. Half-width kana, ゝ and a separate voicing mark aren't kana.
+- In the written-out reading, brackets are whatever Unicode classes as opening or closing, which
+  includes “ and ” but not ". A pair with nothing read inside it is like any other punctuation.
 - The marks edition doesn't show which characters are silent, as textbooks don't.
 - Arrows show returns only. One that's split between columns has the number of the character that it
-  leads to at each break.
+  leads to at each break, or its second number if it has two.
 - A column ends early, though no less than half full, if that avoids splitting a return. Both
   editions break their columns in the same places.
 - Spaces in a text are dropped. Control characters and invisible ones are refused, except for a
   variation selector straight after a character or a symbol that isn't punctuation.
 - Punctuation is whatever Unicode classes as such. So the ditto mark 〃 has no place in the order,
   while 々, ～ and ─ are characters, which have to be read or silent.
-- In `order:` and `silent:`, a number is always a position, even if the text has that digit.
+- In `order:`, `silent:` and `kana:`, a number is always a position, even if the text has that digit.
 - A comment is a whole line. A # further on is part of the value.
-- The first mistake ends the run, and no picture is written, even for the other sentences. The
-  picture is never written to the input file, whether the two are named or redirected. That can't
+- The first mistake ends the run, and nothing is written, even for the other sentences. The
+  output is never written to the input file, whether the two are named or redirected. That can't
   save one that's piped in, as in `cat in | kaeriten -o in`, or that the shell empties with `> in`.
