@@ -1,7 +1,7 @@
 // Reads the editor's file as lines of the form "key: value".
 import unicode
 
-pub type Key = title | reversal | link | level | text | order | silent
+pub type Key = title | reversal | link | level | text | order | silent | kana
 pub data Field { line: Int, key: Key, value: Text }
 
 // Something that the editor has to put right. Lines count from 1.

@@ -9,7 +9,7 @@ test "comments and blank lines are skipped, but counted" {
 test "a line needs a known key and a colon" {
   expect parse(each("txt: 学", "text", "学而", ":")) fails Problem {
     line: 1,
-    message: "a line has to begin with one of title: reversal: link: level: text: order: silent:",
+    message: "a line has to begin with one of title: reversal: link: level: text: order: silent: kana:",
   }
 }
 

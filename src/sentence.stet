@@ -1,8 +1,14 @@
 // A sentence with its reading order. Positions count its characters from 0, without punctuation.
+import ./kana { Kana }
 import ./reading { has_no_repeats, step_of }
 
-// A character, with the punctuation that stays beside it when a column ends.
-pub data Character { glyph: Text, before: List<Text> = [], after: List<Text> = [] }
+// A character, with its kana and the punctuation that stays beside it when a column ends.
+pub data Character {
+  glyph: Text,
+  before: List<Text> = [],
+  after: List<Text> = [],
+  kana: Kana = Kana {},
+}
 
 pub type Sentence {
   pub readonly characters: List<Character>,
@@ -10,15 +16,20 @@ pub type Sentence {
   pub readonly silent: List<Size>,
 }
   claim accounts_for(@characters.size, @order, @silent)
+  claim have_no_kana(@characters, @silent)
 
 // Each of these holds the position that's at fault.
-pub type Mistake = out_of_range(Size) | repeated(Size) | left_out(Size)
+pub type Mistake = out_of_range(Size) | repeated(Size) | left_out(Size) | silent_with_kana(Size)
 
 // Every character is either read once or declared silent once, and nothing else is named.
 pub spec fn accounts_for(size: Int, order: [Size], silent: [Size]) -> Bool {
   (every at in order { at < size })
     and (every at in silent { at < size })
     and every at in 0..size { times(order, at) + times(silent, at) == 1 }
+}
+
+spec fn have_no_kana(characters: [Character], silent: [Size]) -> Bool {
+  every at in silent { at < characters.size and characters[at].kana.is_empty() }
 }
 
 spec fn times(positions: [Size], at: Int) -> Int { positions.count(other => other == at) }
@@ -42,7 +53,8 @@ proof fn counts_both(positions: [Size], first: Int, second: Int) {
 }
 
 pub fn Sentence.new(characters: [Character], order: [Size], silent: [Size]) -> Sentence {
-  claim succeeds == accounts_for(characters.size, order, silent)
+  claim succeeds
+    == (accounts_for(characters.size, order, silent) and have_no_kana(characters, silent))
   claim if succeeds {
     result.characters == characters and result.order == order and result.silent == silent
   }
@@ -50,6 +62,10 @@ pub fn Sentence.new(characters: [Character], order: [Size], silent: [Size]) -> S
   var mentions = List.filled(characters.size, 0)
   count_mentions(edit mentions, order)
   count_mentions(edit mentions, silent)
+  if silent.first_where(at => not characters[at].kana.is_empty()) is some(at) {
+    fail Mistake.silent_with_kana(at)
+  }
+
   if mentions.find_where(count => count > 1) is some(at) { fail Mistake.repeated(at) }
   if mentions.find_where(count => count < 1) is some(at) { fail Mistake.left_out(at) }
   Sentence { characters, order, silent }
@@ -65,6 +81,15 @@ fn count_mentions(edit mentions: List<Int>, positions: [Size]) {
   for position in positions {
     if position >= mentions.size { fail Mistake.out_of_range(position) }
     mentions[position] += 1
+  }
+}
+
+pub fn Mistake.explain(self, characters: [Character]) -> Text {
+  match self {
+    :out_of_range(at) => "there's no character {at + 1}"
+    :repeated(at) => "{name(characters, at)} is named more than once in order: and silent:"
+    :left_out(at) => "{name(characters, at)} is neither read nor silent"
+    :silent_with_kana(at) => "{name(characters, at)} is silent, so it can't have kana"
   }
 }
 

@@ -2,6 +2,7 @@
 import unicode
 import ./characters
 import ./fields { Field, Key, Problem }
+import ./kana
 import ./sentence { Character, Sentence }
 import ./symbols { Series, Symbol, Symbols }
 
@@ -23,7 +24,7 @@ pub fn parse(input: [u8]) -> Source {
         settings.push(field)
       }
       :text => blocks.push([field])
-      :order | :silent => {
+      :order | :silent | :kana => {
         edit block =
           blocks.last() else fail field.problem("{field.key.name}: has to follow a text:")
         block.push(field)
@@ -88,7 +89,7 @@ fn in_parentheses(word: Str) -> Str? {
 
 // A block is a text, and the fields that follow it.
 fn parse_entry(block: [Field]) -> Entry {
-  text = characters.split(block[0].value)
+  var text = characters.split(block[0].value)
   if text.is_empty() { fail block[0].problem("the text has no characters") }
   order_field = find_once(block, :order) else fail block[0].problem("the text has no order:")
 
@@ -98,38 +99,54 @@ fn parse_entry(block: [Field]) -> Entry {
   var silent = List<Size>()
   if find_once(block, :silent) is some(field) { silent = parse_positions(field, text.size, places) }
 
+  kana_field = find_once(block, :kana)
+  if kana_field is some(field) { add_kana(edit text, field, places) }
+
   checked = Sentence(text, order, silent) catch mistake {
-    fail order_field.problem(match mistake {
-      :left_out(at) => "{sentence.name(text, at)} is neither read nor silent"
-      :repeated(at) => "{sentence.name(text, at)} is named more than once in order: and silent:"
-      :out_of_range(_) => panic("each position was checked as it was read")
-    })
+    fail Problem {
+      line: if mistake is :silent_with_kana(_) { kana_field?.line } else { order_field.line },
+      message: mistake.explain(text),
+    }
   }
 
   Entry { line: order_field.line, sentence: checked }
 }
 
-// Each word is a number, counting from 1, or a character that the text has just once.
+fn add_kana(edit text: List<Character>, field: Field, places: Map<Text, List<Size>>) {
+  for word in unicode.words(field.value) {
+    item = kana.parse_item(word) catch e { fail field.problem("the item {word} {e.reason}") }
+    at = parse_position(item.name, field, text.size, places)
+    if not text[at].kana.is_empty() {
+      fail field.problem("{sentence.name(text, at)} is given a second item, {word}")
+    }
+
+    text[at].kana = item.kana
+  }
+}
+
 fn parse_positions(field: Field, size: Size, places: Map<Text, List<Size>>) -> List<Size> {
-  unicode.words(field.value).map(word => {
-    if parse_number(word) is some(number) {
-      if not (1 <= number <= size) {
-        fail field.problem("there's no character {word}, as they're numbered 1 to {size}")
-      }
+  unicode.words(field.value).map(word => parse_position(word, field, size, places))
+}
 
-      return Size(number - 1)
+// The word is a number, counting from 1, or a character that the text has just once.
+fn parse_position(word: Str, field: Field, size: Size, places: Map<Text, List<Size>>) -> Size {
+  if parse_number(word) is some(number) {
+    if not (1 <= number <= size) {
+      fail field.problem("there's no character {word}, as they're numbered 1 to {size}")
     }
 
-    found = places.get(word)
-      else fail field.problem("{word} is neither a number nor one character of the text")
+    return Size(number - 1)
+  }
 
-    [only] = found else {
-      numbers = found.map(at => "{at + 1}").join(" or ")
-      fail field.problem("the text has {word} more than once, so give its number: {numbers}")
-    }
+  found = places.get(word)
+    else fail field.problem("{word} is neither a number nor one character of the text")
 
-    only
-  })
+  [only] = found else {
+    numbers = found.map(at => "{at + 1}").join(" or ")
+    fail field.problem("the text has {word} more than once, so give its number: {numbers}")
+  }
+
+  only
 }
 
 // Takes full-width digits too, but not 一 or ①, which may be characters of the text.

@@ -137,3 +137,29 @@ test "a variation selector doesn't make a second series" {
   expect problem_in("level: 一 二\nlevel: 一\u{e0100} 二\u{e0100}\ntext: 学\norder: 1")
     == "the symbol 一\u{e0100} would have two meanings"
 }
+
+test "kana go to the character that their item names" {
+  source =
+    parse("text: 学而、時習之。\nkana：５＝ヲ\u{3000}学=(まな)ビテ\norder: 1 3 5 4\nsilent: 2")
+  expect source.entries[0].sentence.characters.map(character => character.kana) == [
+    kana.Kana { furigana: "まな", okurigana: "ビテ" },
+    kana.Kana {},
+    kana.Kana {},
+    kana.Kana {},
+    kana.Kana { okurigana: "ヲ" },
+  ]
+
+  expect parse("text: 学\norder: 1\nkana:") == parse("text: 学\norder: 1")
+}
+
+test "a mistake in the kana is reported with its line, and its character or item" {
+  text = "text: 不而不得\norder: 1 4 3\nsilent: 而\nkana:"
+  expect problem_in("{text} 得=ル 而=テ") == "4: 而 (2) is silent, so it can't have kana"
+  expect problem_in("{text} 得=(え) 4=ル") == "4: 得 (4) is given a second item, 4=ル"
+  expect problem_in("{text} 得=()ル") == "4: the item 得=()ル has empty brackets"
+  expect problem_in("{text} 5=ル") == "4: there's no character 5, as they're numbered 1 to 4"
+  expect problem_in("{text} 不=[ず]")
+    == "4: the text has 不 more than once, so give its number: 1 or 3"
+  expect problem_in("{text} 1=[ず]\nkana: 3=[ず]") == "5: kana: is given twice"
+  expect problem_in("kana: 1=[ず]") == "1: kana: has to follow a text:"
+}
