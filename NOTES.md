@@ -42,7 +42,7 @@
 - A character that's read twice has the marks and arrows of its second reading. Its two numbers are
   one above the other, with the first on top.
 - Furigana and a second reading start level with the top of their character. Punctuation after a
-  character comes below the kana on its right.
+  character comes below its kana.
 - Arrows and numbers make room for kana all through a sentence, so that they stay in line.
 - A `kana:` line may have no items. Half-width kana, ゝ and a separate voicing mark aren't kana.
 - In the written-out reading, brackets are whatever Unicode classes as opening or closing, which

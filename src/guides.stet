@@ -6,38 +6,39 @@ import ./edition { Edition, faint, ink }
 import ./lanes
 import ./marking { Marked }
 import ./returns { Return }
-import ./typeset { Setting, em }
+import ./typeset { Reach, Setting }
 
-const edge = em / 2 + 5  // Guides keep this far from the column's axis.
-const first_lane = edge + 16
-const end_offset = 7  // An arrow leaves above a character's center, and arrives below it.
+const clearance = 5    // Guides keep this far from the characters and their kana.
+const first_lane = 16  // From where the arrows start.
+const end_offset = 7   // An arrow leaves above a character's center, and arrives below it.
 const bend = 6
 const digit_width = 7
 
-// How far a column's drawing reaches on each side of its axis.
-pub data Reach { left: Int = em / 2, right: Int = em / 2 }
-
-// `settings` has one item for each of `columns`.
+// `settings` has one item for each of `columns`. Returns how far they reach with their guides.
 pub fn add(marked: Marked, columns: [Column], edit settings: List<Setting>) -> Reach {
   size = marked.marks.size
+  text = typeset.reach(marked.sentence.characters)
   var numbers = List<Size?>.filled(size, none)
   for step, at in marked.sentence.order { numbers[at] = step + 1 }
   number_width = "{marked.sentence.order.size}".size * digit_width
   badge_width = max(20, number_width + 6)
+  badge_x = -text.left - clearance - badge_width / 2
   for index, column in columns {
     edit setting = settings[index]
     for at in column.start..column.end {
-      setting.body.add(badge(numbers[at], setting.centers[at - column.start], badge_width))
+      setting.body.add(badge(numbers[at], badge_x, setting.centers[at - column.start], badge_width))
     }
   }
 
-  var reach = Reach { left: edge + badge_width }
+  var reach = Reach { ..text, left: text.left + clearance + badge_width }
+  edge = text.right + clearance
   lane_pitch = max(14, number_width + 4)
   for index, lane in lanes.assign(marked.returns, size) {
     back = marked.returns[index]
     arrow = Arrow {
       back,
-      x: first_lane + lane * lane_pitch,
+      edge,
+      x: edge + first_lane + lane * lane_pitch,
       color: Edition.beginner.mark_color(level_of(back, marked)),
       label: numbers[back.to] else panic("a return leads to a character that's read"),
     }
@@ -61,8 +62,7 @@ fn level_of(back: Return, marked: Marked) -> Size? {
 }
 
 // A silent character has a cross in place of a number.
-fn badge(number: Size?, y: Int, width: Int) -> Html {
-  x = -edge - width / 2
+fn badge(number: Size?, x: Int, y: Int, width: Int) -> Html {
   some(step) = number else return small_text("number", "×", x, y, faint)
   """
     <rect x="{x - width / 2}" y="{y - 10}" width="{width}" height="20" rx="10" fill="#efe8d8"/>
@@ -77,8 +77,8 @@ fn small_text(role: Str, text: Str, x: Int, y: Int, color: Str) -> Html {
     """
 }
 
-// `label` is the number of the character that it leads to.
-data Arrow { back: Return, x: Int, color: Str, label: Size }
+// It runs out from `edge` to its lane at `x`. `label` is the number of the character it leads to.
+data Arrow { back: Return, edge: Int, x: Int, color: Str, label: Size }
 
 // Draws the part that's in one column. An arrow that leaves by the top comes back in at the bottom
 // of the column before, in the same lane, with its label at both ends.
@@ -86,7 +86,7 @@ fn Arrow.draw(self, column: Column, edit setting: Setting) {
   var path = ""
   if @back.from < column.end {
     y = setting.centers[@back.from - column.start] - end_offset
-    path.add("M{edge} {y}H{@x - bend}Q{@x} {y} {@x} {y - bend}")
+    path.add("M{@edge} {y}H{@x - bend}Q{@x} {y} {@x} {y - bend}")
   } else {
     path.add("M{@x} {setting.bottom}")
     setting.body.add(small_text("continued", "{@label}", @x, setting.bottom + 11, @color))
@@ -95,8 +95,8 @@ fn Arrow.draw(self, column: Column, edit setting: Setting) {
   var head = ""
   if @back.to >= column.start {
     y = setting.centers[@back.to - column.start] + end_offset
-    path.add("V{y + bend}Q{@x} {y} {@x - bend} {y}H{edge + 5}")
-    head = "M{edge - 1} {y}l8 -4v8z"
+    path.add("V{y + bend}Q{@x} {y} {@x - bend} {y}H{@edge + 5}")
+    head = "M{@edge - 1} {y}l8 -4v8z"
   } else {
     path.add("V-6")
     head = "M{@x} -13l4 8h-8z"

@@ -4,10 +4,10 @@ import unicode
 import ./columns { Height }
 import ./edition { Edition, ink }
 import ./glyphs { Style }
-import ./guides { Reach }
+import ./guides
 import ./marking { Marked }
 import ./symbols { Symbols }
-import ./typeset
+import ./typeset { Reach }
 
 const margin = 48
 const gutter = 32        // Between columns.
@@ -27,11 +27,12 @@ pub fn draw(title: Str?, sentences: [Marked], supplied: Symbols, format: Format)
   for marked in sentences {
     split = columns.split(marked.marks.size, marked.returns, format.height)
     var settings = split.map(column => typeset.set_column(marked, column, supplied, format.edition))
-    if format.edition is :beginner {
-      reach = guides.add(marked, split, edit settings)
-      widest = Reach { left: max(widest.left, reach.left), right: max(widest.right, reach.right) }
+    reach = match format.edition {
+      :beginner => guides.add(marked, split, edit settings)
+      :marks => typeset.reach(marked.sentence.characters)
     }
 
+    widest = Reach { left: max(widest.left, reach.left), right: max(widest.right, reach.right) }
     for index, setting in settings {
       gap_before = if index == 0 and not strips.is_empty() { sentence_gap } else { 0 }
       strips.push(Strip { role: "column", body: setting.body, bottom: setting.bottom, gap_before })

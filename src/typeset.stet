@@ -1,16 +1,22 @@
-// Sets a column of characters with their punctuation and marks. The column's axis is at x = 0, and
-// its first character starts at y = 0.
+// Sets a column of characters with their punctuation, marks and kana. The column's axis is at
+// x = 0, and its first character starts at y = 0.
 import markup
 import ./columns { Column }
 import ./edition { Edition, ink }
 import ./glyphs { Style }
+import ./kana { Kana }
 import ./marking { Marked }
 import ./marks { Mark }
+import ./sentence { Character }
 import ./symbols { Symbols }
 
-pub const em = 40
+const em = 40
 const mark_size = 15
 const link_size = 24
+const kana_size = 14
+
+// This far from the axis, kana clear the marks as well as the character.
+const kana_x = em / 2 + 10
 const gap = 30  // Between two characters there's room for two marks, as in 一レ.
 const punctuation = Style { role: "punctuation", size: em, color: ink }
 
@@ -18,6 +24,19 @@ pub data Setting {
   body: Html = "",
   centers: List<Int> = [],  // The y of each character's center.
   bottom: Int = 0,
+}
+
+// How far a column's drawing reaches on each side of its axis.
+pub data Reach { left: Int = em / 2, right: Int = em / 2 }
+
+// How far any column of these characters reaches, before guides are added.
+pub fn reach(characters: [Character]) -> Reach {
+  var reach = Reach {}
+  if characters.any(character => not character.kana.is_empty()) {
+    reach.right = kana_x + kana_size / 2
+  }
+
+  reach
 }
 
 pub fn set_column(marked: Marked, column: Column, supplied: Symbols, edition: Edition) -> Setting {
@@ -29,6 +48,7 @@ pub fn set_column(marked: Marked, column: Column, supplied: Symbols, edition: Ed
 
     foot = setting.bottom
     below_marks = setting.add_marks(marked.marks[at], supplied, edition)
+    setting.add_kana(character.kana)
     for text in character.after {
       // A stop hangs on the right, beside the marks. Anything else has to clear them.
       if glyphs.shape(text) is not :stop { setting.bottom = max(setting.bottom, below_marks) }
@@ -46,6 +66,24 @@ fn Setting.add_character(edit self, glyph: Str, color: Str) {
   @body.add(glyphs.draw(glyph, 0, center, Style { role: "character", size: em, color }))
   @centers.push(center)
   @bottom += em
+}
+
+// Puts kana beside the last character, and moves down past any that run on below it.
+fn Setting.add_kana(edit self, kana: Kana) {
+  below_furigana = @stack_kana("furigana", kana.furigana, kana_x, @bottom - em)
+  okurigana_top = max(below_furigana, @bottom - kana_size)
+  @bottom = max(@bottom, @stack_kana("okurigana", kana.okurigana, kana_x, okurigana_top))
+}
+
+// Returns the y where they end.
+fn Setting.stack_kana(edit self, role: Str, text: Str, x: Int, top: Int) -> Int {
+  var y = top
+  for c in text.chars {
+    @body.add(glyphs.draw("{c}", x, y + kana_size / 2, Style { role, size: kana_size, color: ink }))
+    y += kana_size
+  }
+
+  y
 }
 
 fn Setting.add_punctuation(edit self, text: Str) {

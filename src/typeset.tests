@@ -26,3 +26,27 @@ test "a half-width bracket is centered in the half square that it's given" {
   expect body.contains(`y="207" font-size="15" fill="#1c1917">レ<`)
   expect body.contains("rotate(90 0 220)") and body.contains("rotate(90 0 280)")
 }
+
+// Sets 学 with the kana of this item, then any punctuation, and then 而.
+fn with_kana(item: Str, after: Str = "") -> Setting {
+  var text = characters.split("学{after}而")
+  text[0].kana = kana.parse_item(item).kana
+  marked = marking.derive(Sentence(text, [0, 1], []), Symbols.textbook())
+  set_column(marked, Column { start: 0, end: 2 }, Symbols.textbook(), :marks)
+}
+
+test "furigana are on the right, and okurigana at the lower right" {
+  body = with_kana(each("学=(ま)ブ", "学=[ま]ブ")).body.xml()
+  expect body.contains(`class="furigana" x="30" y="12" font-size="14" fill="#1c1917">ま<`)
+  expect body.contains(`class="okurigana" x="30" y="38" font-size="14" fill="#1c1917">ブ<`)
+}
+
+test "only long kana push the next character down" {
+  expect with_kana(each("学=ビテ", "学=(まな)ビテ", "学=(まなびて)")).centers == [20, 90]
+  expect with_kana("学=(まな)バザルベカラズ").centers == [20, 156]
+}
+
+test "punctuation comes below the kana" {
+  expect with_kana("学=ブ", "。").centers == [20, 90]
+  expect with_kana("学=ビテ", "。").centers == [20, 104]
+}

@@ -38,6 +38,12 @@ def around(points, what, padding=0):
     return Box(min(xs) - padding, min(ys) - padding, max(xs) + padding, max(ys) + padding, what)
 
 
+def square_of(item):
+    """Returns the square of a full-width glyph, less the edge that a font leaves blank."""
+    x, baseline, size = (int(item.get(name)) for name in ("x", "y", "font-size"))
+    return around([(x, baseline - size * 38 // 100)], item.text, size / 2 - 1)
+
+
 def text_box(item, transform):
     """Returns the part of its square that a glyph of a Japanese font fills."""
     x, baseline, size = (int(item.get(name)) for name in ("x", "y", "font-size"))
@@ -51,7 +57,7 @@ def text_box(item, transform):
         dx, dy = numbers_in(transform)
         return Box(x - half + dx, y + size / 10 + dy, x - size / 10 + dx, y + half + dy, what)
     category = unicodedata.category(item.text[0])
-    if category in ("Ps", "Pe") or item.text in "―…":
+    if category in ("Ps", "Pe") or item.text in "―…ー":
         assert transform == f"rotate(90 {x} {y})"
         if unicodedata.east_asian_width(item.text) in ("Na", "H"):
             top, bottom = 1 - size / 4, size / 4 - 1  # A half-width glyph is centered.

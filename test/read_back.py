@@ -1,6 +1,7 @@
 #!/usr/bin/env python3
 """Reads the built program's pictures as a pupil would, going only by what's printed and where."""
 import bisect
+import collections
 import itertools
 import os
 import random
@@ -22,7 +23,10 @@ NUMERALS = {
     for place, symbol in enumerate(series)
 }
 OPENING, CLOSING = "「『（《【([{｢", "」』）》】)]}｣"
+KANA = [chr(code) for code in (*range(0x3041, 0x3097), *range(0x30A1, 0x30F7))] + ["ー"] * 9
 INK, GRAY = "#1c1917", "#9a938c"
+
+Kana = collections.namedtuple("Kana", "furigana okurigana", defaults=["", ""])
 
 
 def nested_order(size, rng):
@@ -50,16 +54,34 @@ def punctuated(glyph, rng):
     return "".join([*before, glyph, *after])
 
 
+def some_kana(rng):
+    return "".join(rng.choices(KANA, k=rng.choice([1, 1, 2, 2, 3, 4, 9])))
+
+
 class Sentence:
     """A random sentence. `written` has its punctuation too, and `text` doesn't."""
 
-    def __init__(self, size, rng):
+    def __init__(self, size, has_kana, rng):
         self.text = [chr(0x4E00 + rng.randrange(20000)) for _ in range(size)]
         self.order = nested_order(size, rng)
         self.silent = set(range(size)) - set(self.order)
         self.written = "".join(
             punctuated(glyph, rng) if rng.random() < 0.3 else glyph for glyph in self.text
         )
+        self.kana = [Kana()] * size
+        if has_kana:
+            self.add_kana(rng)
+
+    def add_kana(self, rng):
+        chances = [rng.choice([0, 0.3, 0.9]) for _ in Kana._fields]
+        for at in self.order:
+            self.kana[at] = Kana(*(some_kana(rng) if rng.random() < p else "" for p in chances))
+        self.replaced = {at for at in self.order if self.kana[at].furigana and rng.random() < 0.3}
+
+    def item(self, at):
+        furigana, okurigana = self.kana[at]
+        brackets = "[{}]" if at in self.replaced else "({})" if furigana else ""
+        return f"{at + 1}={brackets.format(furigana)}{okurigana}"
 
 
 def draw(title, sentences, edition, height):
@@ -68,6 +90,8 @@ def draw(title, sentences, edition, height):
         source += f"text: {sentence.written}\n"
         for key, positions in ("order", sentence.order), ("silent", sentence.silent):
             source += f"{key}: {' '.join(str(at + 1) for at in positions)}\n"
+        if items := [sentence.item(at) for at, kana in enumerate(sentence.kana) if any(kana)]:
+            source += f"kana: {' '.join(items)}\n"
     command = [os.environ["PROGRAM"], "--edition", edition, "--height", str(height)]
     done = subprocess.run(command, input=source.encode(), stdout=subprocess.PIPE, check=True)
     svg = ET.fromstring(done.stdout)
@@ -81,12 +105,35 @@ def printed(group, *roles):
     return sorted(found, key=lambda item: int(item.get("y")))
 
 
+def kana_beside(characters, column):
+    """Returns each character's kana: those from its top down to the top of the next."""
+    squares = [layout.square_of(item) for item in characters]
+    tops, found = [square.top for square in squares], [Kana() for _ in squares]
+    for item in printed(column, *Kana._fields):
+        box, role = layout.square_of(item), item.get("class")
+        at = bisect.bisect(tops, box.top) - 1
+        square, so_far = squares[at], getattr(found[at], role)
+        assert at >= 0 and (at + 1 == len(tops) or box.bottom < tops[at + 1])
+        assert box.right - box.left < (square.right - square.left) / 2
+        assert 0 < box.left - square.right < 10
+        if role == "okurigana":
+            assert box.top > (square.top + square.bottom) / 2
+        else:
+            assert not found[at].okurigana
+
+        # Kana start level with their character, and run on down from there without a break.
+        assert box.bottom <= square.bottom or (any(found[at]) and box.top - above.bottom < 5)
+        found[at], above = found[at]._replace(**{role: so_far + item.text}), box
+    return found
+
+
 class Page:
     """What's printed, with the characters counted from the top right."""
 
     def __init__(self, svg):
         self.text, self.marks, self.numbers, self.arrows = [], [], [], {}
         self.title, self.written, self.colors, self.starts = "", "", [], []
+        self.kana = []
         self.mark_colors = {}  # The color of each character's lowest mark, which leads to it.
         self.arriving = {}  # For each lane, the target of the arrow that comes from further on.
         groups = [group for group in svg if group.get("class")]
@@ -106,6 +153,7 @@ class Page:
         self.written += "".join(item.text for item in printed(column, "character", "punctuation"))
         self.colors += [item.get("fill") for item in characters]
         self.marks += [[] for _ in characters]
+        self.kana += kana_beside(characters, column)
         self.numbers += [item.text for item in printed(column, "number")]
         for item in printed(column, "mark", "link"):
             at = start + bisect.bisect(baselines, int(item.get("y"))) - 1
@@ -178,8 +226,8 @@ def check_breaks(starts, sentences, returns, height):
             assert end == max(allowed - splitting, default=start + height)
 
 
-def check(title, sizes, height, rng):
-    sentences = [Sentence(size, rng) for size in sizes]
+def check(title, sizes, height, has_kana, rng):
+    sentences = [Sentence(size, has_kana, rng) for size in sizes]
     text, order = [], []
     for sentence in sentences:
         order += [len(text) + at for at in sentence.order]
@@ -191,6 +239,7 @@ def check(title, sizes, height, rng):
     assert beginner.title == plain.title == title
     assert beginner.text == plain.text == text
     assert beginner.written == plain.written == "".join(each.written for each in sentences)
+    assert beginner.kana == plain.kana == [kana for each in sentences for kana in each.kana]
     assert beginner.marks == plain.marks and not plain.numbers and not plain.arrows
     assert follow(plain.marks, silent) == (order, beginner.arrows)
 
@@ -207,7 +256,9 @@ def check(title, sizes, height, rng):
 
 
 rng = random.Random(1)
-for _ in range(200):
-    sizes = [rng.randint(1, 40) for _ in range(rng.randint(1, 4))]
-    check(rng.choice(["", "論語", "「故事」<成語>(一)"]), sizes, rng.randint(1, 12), rng)
-check("", [50_000], 20, rng)  # Three times the length of the Analects, as one sentence.
+for has_kana in False, True:
+    for _ in range(200):
+        sizes = [rng.randint(1, 40) for _ in range(rng.randint(1, 4))]
+        title = rng.choice(["", "論語", "「故事」<成語>(一)"])
+        check(title, sizes, rng.randint(1, 12), has_kana, rng)
+    check("", [50_000], 20, has_kana, rng)  # Three times the Analects, as one sentence.
