@@ -1,4 +1,4 @@
-// Adds the beginner's guides to a sentence: on the left of each character its place in the reading
+// Adds the beginner's guides to a sentence: on the left of each character its places in the reading
 // order, and on the right an arrow for each return.
 import markup
 import ./columns { Column }
@@ -13,20 +13,23 @@ const first_lane = 16  // From where the arrows start.
 const end_offset = 7   // An arrow leaves above a character's center, and arrives below it.
 const bend = 6
 const digit_width = 7
+const badge_pitch = 22  // Between the two numbers of a character that's read twice.
 
 // `settings` has one item for each of `columns`. Returns how far they reach with their guides.
 pub fn add(marked: Marked, columns: [Column], edit settings: List<Setting>) -> Reach {
   size = marked.marks.size
   text = typeset.reach(marked.sentence.characters)
-  var numbers = List<Size?>.filled(size, none)
-  for step, at in marked.sentence.order { numbers[at] = step + 1 }
-  number_width = "{marked.sentence.order.size}".size * digit_width
+  var numbers = List.filled(size, List<Size>())
+  for step, at in marked.sentence.readings { numbers[at].push(step + 1) }
+  number_width = "{marked.sentence.readings.size}".size * digit_width
   badge_width = max(20, number_width + 6)
   badge_x = -text.left - clearance - badge_width / 2
   for index, column in columns {
     edit setting = settings[index]
     for at in column.start..column.end {
-      setting.body.add(badge(numbers[at], badge_x, setting.centers[at - column.start], badge_width))
+      setting.body.add(
+        badges(numbers[at], badge_x, setting.centers[at - column.start], badge_width)
+      )
     }
   }
 
@@ -40,7 +43,7 @@ pub fn add(marked: Marked, columns: [Column], edit settings: List<Setting>) -> R
       edge,
       x: edge + first_lane + lane * lane_pitch,
       color: Edition.beginner.mark_color(level_of(back, marked)),
-      label: numbers[back.to] else panic("a return leads to a character that's read"),
+      label: numbers[back.to].last() else panic("a return leads to a character that's read"),
     }
 
     for spanned in column_index(columns, back.to)..=column_index(columns, back.from) {
@@ -62,8 +65,16 @@ fn level_of(back: Return, marked: Marked) -> Size? {
 }
 
 // A silent character has a cross in place of a number.
-fn badge(number: Size?, x: Int, y: Int, width: Int) -> Html {
-  some(step) = number else return small_text("number", "×", x, y, faint)
+fn badges(numbers: [Size], x: Int, y: Int, width: Int) -> Html {
+  if numbers.is_empty() { return small_text("number", "×", x, y, faint) }
+
+  var drawn: Html = ""
+  top = y - (numbers.size - 1) * badge_pitch / 2
+  for index, step in numbers { drawn.add(badge(step, x, top + index * badge_pitch, width)) }
+  drawn
+}
+
+fn badge(step: Size, x: Int, y: Int, width: Int) -> Html {
   """
     <rect x="{x - width / 2}" y="{y - 10}" width="{width}" height="20" rx="10" fill="#efe8d8"/>
     {small_text("number", "{step}", x, y, ink)}
@@ -77,7 +88,8 @@ fn small_text(role: Str, text: Str, x: Int, y: Int, color: Str) -> Html {
     """
 }
 
-// It runs out from `edge` to its lane at `x`. `label` is the number of the character it leads to.
+// It runs out from `edge` to its lane at `x`. `label` is the number of the reading that it leads
+// to.
 data Arrow { back: Return, edge: Int, x: Int, color: Str, label: Size }
 
 // Draws the part that's in one column. An arrow that leaves by the top comes back in at the bottom

@@ -33,3 +33,9 @@ test "an arrow that's split has a part in each column, labeled at each break" {
   expect bodies.map(body => body.count(`class="arrow"`)) == [1, 1, 1]
   expect bodies.map(body => texts_of("continued", body)) == ["5", "5 5", "5"]
 }
+
+test "a character that's read twice has both numbers, and a split arrow to it has the second" {
+  bodies = guided("未知生", [1, 3, 2, 1], 1)
+  expect bodies.map(body => texts_of("number", body)) == ["1 4", "3", "2"]
+  expect bodies.map(body => texts_of("continued", body)) == ["4", "3 4", "3"]
+}

@@ -6,19 +6,23 @@ pub data Kana {
   furigana: Text = "",
   replaces_character: Bool = false,  // The furigana were in square brackets.
   okurigana: Text = "",
+  second_reading: Text = "",
 }
 
-pub fn Kana.is_empty(self) -> Bool { @furigana.is_empty() and @okurigana.is_empty() }
+pub fn Kana.is_empty(self) -> Bool {
+  @furigana.is_empty() and @okurigana.is_empty() and @second_reading.is_empty()
+}
 
-// An item of a kana: line, such as 学=(まな)ビテ. `name` says which character it's for.
+// An item of a kana: line, such as 未=(いま)ダ/ず. `name` says which character it's for.
 pub data Item { name: Text, kana: Kana }
 
-pub table Malformed | reason: Str {
-  no_name           | "has to begin with a character or its number, and then ="
-  empty             | "has nothing after its ="
-  bad_furigana      | "has to have only kana in its brackets, and close them with the same kind"
-  empty_furigana    | "has empty brackets"
-  bad_okurigana     | "has to have only kana as its okurigana"
+pub table Malformed  | reason: Str {
+  no_name            | "has to begin with a character or its number, and then ="
+  empty              | "has nothing after its ="
+  bad_furigana       | "has to have only kana in its brackets, and close them with the same kind"
+  empty_furigana     | "has empty brackets"
+  bad_okurigana      | "has to have only kana as its okurigana"
+  bad_second_reading | "has to have one or more kana after its /, and nothing else"
 }
 
 pub fn parse_item(word: Str) -> Item {
@@ -33,9 +37,10 @@ pub fn parse_item(word: Str) -> Item {
 fn parse_parts(parts: Str) -> Kana {
   if parts.is_empty() { fail Malformed.empty }
 
-  var kana = Kana { okurigana: parts, replaces_character: parts.starts_with("[") }
-  if parts.starts_with("(") or kana.replaces_character {
-    (inside, some(after)) = parts[1..].cut_text(if kana.replaces_character { "]" } else { ")" })
+  (first, second) = parts.cut('/')
+  var kana = Kana { okurigana: first, replaces_character: first.starts_with("[") }
+  if first.starts_with("(") or kana.replaces_character {
+    (inside, some(after)) = first[1..].cut_text(if kana.replaces_character { "]" } else { ")" })
       else fail Malformed.bad_furigana
     if inside.is_empty() { fail Malformed.empty_furigana }
     kana.furigana = inside
@@ -44,16 +49,22 @@ fn parse_parts(parts: Str) -> Kana {
 
   if not is_all_kana(kana.furigana) { fail Malformed.bad_furigana }
   if not is_all_kana(kana.okurigana) { fail Malformed.bad_okurigana }
+  if second is some(reading) {
+    if reading.is_empty() or not is_all_kana(reading) { fail Malformed.bad_second_reading }
+    kana.second_reading = reading
+  }
+
   kana
 }
 
 table narrow(typed: Char) -> Char {
-  '＝' => '='
-  '（' => '('
-  '）' => ')'
-  '［' => '['
-  '］' => ']'
-  else => typed
+  '＝'       => '='
+  '（'       => '('
+  '）'       => ')'
+  '［'       => '['
+  '］'       => ']'
+  '\u{ff0f}' => '/'  // The full-width slash.
+  else       => typed
 }
 
 fn is_all_kana(text: Str) -> Bool {

@@ -34,8 +34,18 @@ test "kana are ぁ to ゖ, ァ to ヶ, and ー" {
   for code in 0x3001..0x3200 {
     c = Char.of(u32(code)) else panic("it's no surrogate")
     is_kana = 0x3041 <= code <= 0x3096 or 0x30a1 <= code <= 0x30f6 or code == 0x30fc
-    for word in ["学=({c})", "学=[{c}]", "学={c}"] {
+    for word in ["学=({c})", "学=[{c}]", "学={c}", "学=/{c}"] {
       if is_kana { expect parse_item(word).name == "学" } else { expect parse_item(word) fails _ }
     }
   }
+}
+
+test "a second reading follows a slash of either width" {
+  expect parse_item("未=(いま)ダ{each("/", "\u{ff0f}")}ず").kana
+    == Kana { furigana: "いま", okurigana: "ダ", second_reading: "ず" }
+  expect parse_item("未=/ず").kana == Kana { second_reading: "ず" }
+  expect parse_item(
+    each("未=/", "未=ダ/", "未=/ず/ず", "未=/(ず)")
+  ) fails Malformed.bad_second_reading
+  expect parse_item("未=(いま/ず)") fails Malformed.bad_furigana
 }

@@ -38,6 +38,12 @@ test "a series that waits behind a reversal encloses what's read before that rev
     == "知[下]我不[レ]羞[二]小節[一]而恥[中]功名不[上レ]顕[二]于天下[一]也"
 }
 
+test "a character that's read twice has the marks of its second reading" {
+  expect textbook("未知生", [1, 3, 2, 1]) == "未[レ]知[レ]生"
+  expect textbook("不知老之将至", [3, 4, 5, 6, 5, 2, 1]) == "不[レ]知[二]老之将[一レ]至"
+  expect textbook("当惜寸陰", [1, 3, 4, 2, 1]) == "当[レ]惜[二]寸陰[一]"
+}
+
 test "a return to a compound word needs a link" {
   order = [1, 2, 5, 6, 3, 4]
   expect with_link("吾日三省吾身", order) == "吾日三[二]-省吾身[一]"

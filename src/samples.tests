@@ -2,13 +2,15 @@
 import ./sentence { Character, Sentence }
 import ./symbols { Series, Symbol, Symbols }
 
-// `order` counts from 1, as an editor does. The characters that it leaves out are silent.
+// `order` counts from 1, as an editor does. The characters that it leaves out are silent, and those
+// that it names twice have a second reading.
 pub fn sample(text: Str, order: [Int]) -> Sentence {
-  characters = text.char_list().map(c => Character { glyph: "{c}" })
+  var characters = text.char_list().map(c => Character { glyph: "{c}" })
   positions = order.map(number => Size(number - 1))
   var silent = List<Size>()
   for at in 0..characters.size {
     if not positions.has(at) { silent.push(at) }
+    if positions.count(other => other == at) == 2 { characters[at].kana.second_reading = "ず" }
   }
 
   Sentence(characters, positions, silent) catch _ { panic("a sample's order is valid") }

@@ -10,16 +10,28 @@ pub data Character {
   kana: Kana = Kana {},
 }
 
+pub fn Character.is_read_twice(self) -> Bool { not @kana.second_reading.is_empty() }
+
+// `readings` is the editor's order, which has a character twice if it's read twice. `order` leaves
+// out the first of those, which needs no mark, and so is what the marks and arrows have to give.
 pub type Sentence {
   pub readonly characters: List<Character>,
-  pub readonly order: List<Size>,  // The positions, in the order that they're read.
+  pub readonly readings: List<Size>,
+  pub readonly order: List<Size>,
   pub readonly silent: List<Size>,
 }
   claim accounts_for(@characters.size, @order, @silent)
   claim have_no_kana(@characters, @silent)
 
 // Each of these holds the position that's at fault.
-pub type Mistake = out_of_range(Size) | repeated(Size) | left_out(Size) | silent_with_kana(Size)
+pub type Mistake =
+  | out_of_range(Size)
+  | repeated(Size)
+  | left_out(Size)
+  | silent_with_kana(Size)
+  | no_second_reading(Size)
+  | not_named_twice(Size)
+  | first_reading_misplaced(Size)
 
 // Every character is either read once or declared silent once, and nothing else is named.
 pub spec fn accounts_for(size: Int, order: [Size], silent: [Size]) -> Bool {
@@ -52,23 +64,82 @@ proof fn counts_both(positions: [Size], first: Int, second: Int) {
   claim times(positions, positions[first]) >= 2
 }
 
-pub fn Sentence.new(characters: [Character], order: [Size], silent: [Size]) -> Sentence {
+// Each character is read once, or twice if it has a second reading, or else is declared silent.
+spec fn names_each(characters: [Character], readings: [Size], silent: [Size]) -> Bool {
+  (every at in readings { at < characters.size })
+    and have_no_kana(characters, silent)
+    and every at, character in characters {
+      times(readings, at) + times(silent, at) == if character.is_read_twice() { 2 } else { 1 }
+    }
+}
+
+// Whether the character that's read at this step is read again later.
+spec fn is_first_reading(readings: [Size], step: Int) -> Bool {
+  require 0 <= step < readings.size
+
+  any later in step + 1..readings.size { readings[later] == readings[step] }
+}
+
+// Whether all that's read earlier is above this step's character, and the next thing is below it.
+spec fn is_on_the_way_down(readings: [Size], step: Int) -> Bool {
+  0 <= step < readings.size - 1
+    and readings[step] < readings[step + 1]
+    and every earlier in 0..step { readings[earlier] < readings[step] }
+}
+
+spec fn has_first_readings_in_place(readings: [Size]) -> Bool {
+  every step in 0..readings.size {
+    if is_first_reading(readings, step) { is_on_the_way_down(readings, step) }
+  }
+}
+
+pub fn Sentence.new(characters: [Character], readings: [Size], silent: [Size]) -> Sentence {
   claim succeeds
-    == (accounts_for(characters.size, order, silent) and have_no_kana(characters, silent))
+    == (names_each(characters, readings, silent) and has_first_readings_in_place(readings))
   claim if succeeds {
-    result.characters == characters and result.order == order and result.silent == silent
+    result.characters == characters and result.readings == readings and result.silent == silent
   }
 
+  check_mentions(characters, readings, silent)
+  order = without_first_readings(characters, readings)
+  Sentence { characters, readings, order, silent }
+}
+
+fn check_mentions(characters: [Character], readings: [Size], silent: [Size]) {
+  claim succeeds == names_each(characters, readings, silent)
+
   var mentions = List.filled(characters.size, 0)
-  count_mentions(edit mentions, order)
+  count_mentions(edit mentions, readings)
   count_mentions(edit mentions, silent)
   if silent.first_where(at => not characters[at].kana.is_empty()) is some(at) {
     fail Mistake.silent_with_kana(at)
   }
 
-  if mentions.find_where(count => count > 1) is some(at) { fail Mistake.repeated(at) }
+  for at, character in characters {
+    if character.is_read_twice() {
+      if mentions[at] != 2 { fail Mistake.not_named_twice(at) }
+    } else if mentions[at] > 1 {
+      fail if silent.has(at) { Mistake.repeated(at) } else { Mistake.no_second_reading(at) }
+    }
+  }
+
   if mentions.find_where(count => count < 1) is some(at) { fail Mistake.left_out(at) }
-  Sentence { characters, order, silent }
+}
+
+fn without_first_readings(characters: [Character], readings: [Size]) -> List<Size> {
+  var order = List<Size>(), is_begun = List.filled(characters.size, false), reached = 0
+  for step, at in readings {
+    if not characters[at].is_read_twice() or is_begun[at] {
+      order.push(at)
+    } else if at < reached or readings[step + 1] <= at {
+      fail Mistake.first_reading_misplaced(at)
+    }
+
+    is_begun[at] = true
+    reached = max(reached, at + 1)
+  }
+
+  order
 }
 
 fn count_mentions(edit mentions: List<Int>, positions: [Size]) {
@@ -90,6 +161,11 @@ pub fn Mistake.explain(self, characters: [Character]) -> Text {
     :repeated(at) => "{name(characters, at)} is named more than once in order: and silent:"
     :left_out(at) => "{name(characters, at)} is neither read nor silent"
     :silent_with_kana(at) => "{name(characters, at)} is silent, so it can't have kana"
+    :no_second_reading(at) =>
+      "{name(characters, at)} is named more than once in order:, but has no second reading in kana:"
+    :not_named_twice(at) =>
+      "{name(characters, at)} has a second reading in kana:, so order: has to name it just twice"
+    :first_reading_misplaced(at) => "{name(characters, at)} has to have its first reading on the way down: after only characters above it, and straight before one below it"
   }
 }
 

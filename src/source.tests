@@ -84,7 +84,8 @@ test "symbols that a reader couldn't use are reported" {
 test "an order that doesn't fit its text is reported" {
   text = "text: 不入不得\norder:"
   expect problem_in("{text} 2 1 4") == "2: 不 (3) is neither read nor silent"
-  expect problem_in("{text} 2 1 4 3 2") == "2: 入 (2) is named more than once in order: and silent:"
+  expect problem_in("{text} 2 1 4 3 2")
+    == "2: 入 (2) is named more than once in order:, but has no second reading in kana:"
   expect problem_in("{text} 2 1 4 3\nsilent: 得")
     == "2: 得 (4) is named more than once in order: and silent:"
   expect problem_in("{text} 0") == "2: there's no character 0, as they're numbered 1 to 4"
@@ -162,4 +163,13 @@ test "a mistake in the kana is reported with its line, and its character or item
     == "4: the text has 不 more than once, so give its number: 1 or 3"
   expect problem_in("{text} 1=[ず]\nkana: 3=[ず]") == "5: kana: is given twice"
   expect problem_in("kana: 1=[ず]") == "1: kana: has to follow a text:"
+}
+
+test "a second reading that doesn't fit the order is reported at the order" {
+  text = "text: 未知生\nkana: 未=(いま)ダ/ず\norder:"
+  expect problem_in("{text} 未 生 知 未") == "none"
+  expect problem_in("{text} 生 知 未")
+    == "3: 未 (1) has a second reading in kana:, so order: has to name it just twice"
+  expect problem_in("{text} 生 未 知 未")
+    == "3: 未 (1) has to have its first reading on the way down: after only characters above it, and straight before one below it"
 }

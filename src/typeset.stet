@@ -32,8 +32,12 @@ pub data Reach { left: Int = em / 2, right: Int = em / 2 }
 // How far any column of these characters reaches, before guides are added.
 pub fn reach(characters: [Character]) -> Reach {
   var reach = Reach {}
-  if characters.any(character => not character.kana.is_empty()) {
-    reach.right = kana_x + kana_size / 2
+  for character in characters {
+    if not (character.kana.furigana.is_empty() and character.kana.okurigana.is_empty()) {
+      reach.right = kana_x + kana_size / 2
+    }
+
+    if character.is_read_twice() { reach.left = kana_x + kana_size / 2 }
   }
 
   reach
@@ -70,9 +74,12 @@ fn Setting.add_character(edit self, glyph: Str, color: Str) {
 
 // Puts kana beside the last character, and moves down past any that run on below it.
 fn Setting.add_kana(edit self, kana: Kana) {
-  below_furigana = @stack_kana("furigana", kana.furigana, kana_x, @bottom - em)
+  top = @bottom - em
+  below_furigana = @stack_kana("furigana", kana.furigana, kana_x, top)
   okurigana_top = max(below_furigana, @bottom - kana_size)
-  @bottom = max(@bottom, @stack_kana("okurigana", kana.okurigana, kana_x, okurigana_top))
+  right_end = @stack_kana("okurigana", kana.okurigana, kana_x, okurigana_top)
+  left_end = @stack_kana("second_reading", kana.second_reading, -kana_x, top)
+  @bottom = max(@bottom, max(left_end, right_end))
 }
 
 // Returns the y where they end.

@@ -46,6 +46,13 @@ test "only long kana push the next character down" {
   expect with_kana("学=(まな)バザルベカラズ").centers == [20, 156]
 }
 
+test "a second reading is on the left, and a long one pushes the next character down too" {
+  var setting = Setting { bottom: em }
+  setting.add_kana(Kana { second_reading: "ごとクナル" })
+  expect setting.body.xml().contains(`x="-30" y="12" font-size="14" fill="#1c1917">ご<`)
+  expect setting.bottom == 70
+}
+
 test "punctuation comes below the kana" {
   expect with_kana("学=ブ", "。").centers == [20, 90]
   expect with_kana("学=ビテ", "。").centers == [20, 104]
