@@ -68,6 +68,8 @@ test "an order that the marks can't express is reported, and nothing is drawn" w
     expect read_file("old.svg") == "old"
     expect run_command("", input: "text: 三省吾身\norder: 3 4 1 2")
       == refusal(2, "it returns to 三 (1) and reads 三省 as one word, which needs a link: symbol")
+    expect run_command("", input: "link: -\ntext: 未省身\norder: 1 3 1 2\nkana: 未=/ず")
+      == refusal(3, "未 (1) is read twice, so it can't be part of a linked word")
     expect run_command("", input: "level: 一 二\ntext: 不為児孫買美田\norder: 3 4 2 6 7 5 1")
       == refusal(
         3,

@@ -51,6 +51,7 @@ spec fn has_chosen_symbols(marks: [Mark], run: Run, level: Size, series: Series)
 // Why the marks can't express an order.
 pub type Refusal =
   | crossing(returns.Crossing)
+  | links_twice_read(Size)
   | no_link(Return)
   | no_series(run: Run, lowest_level: Size)
 
@@ -96,6 +97,10 @@ pub fn derive(sentence: Sentence, supplied: Symbols) -> Marked {
   claim if fails :no_link(back) { returns.is_made(sentence.order, back) and back.word_size > 1 }
 
   found = returns.find(sentence) catch crossing { fail Refusal.crossing(crossing) }
+  if find_twice_read_in_word(sentence.characters, found) is some(at) {
+    fail Refusal.links_twice_read(at)
+  }
+
   if supplied.link is none and found.first_where(back => back.word_size > 1) is some(back) {
     // The reader goes back over the word's second character, which only a link allows.
     prove every other: List<Mark> {
@@ -121,6 +126,18 @@ pub fn derive(sentence: Sentence, supplied: Symbols) -> Marked {
   // This is proved never to happen. It's kept so that a slip shows up in the tests too.
   if follow(marks) != sentence.order { panic("the derived marks don't give the reading order") }
   Marked { sentence, marks, returns: found }
+}
+
+// Returns the position of a character that's read twice, if one is in a compound word.
+fn find_twice_read_in_word(characters: [Character], found: [Return]) -> Size? {
+  for back in found {
+    if back.word_size == 1 { continue }
+    for at in back.to..back.to + back.word_size {
+      if characters[at].is_read_twice() { return at }
+    }
+  }
+
+  none
 }
 
 // Makes all the marks but the numerals.
@@ -237,6 +254,8 @@ pub fn Refusal.explain(self, characters: [Character]) -> Text {
       over = sentence.name(characters, crossing.over)
       "it returns from {from} to {to} while {over} is still unread, so two returns would cross"
     }
+    :links_twice_read(at) =>
+      "{sentence.name(characters, at)} is read twice, so it can't be part of a linked word"
     :no_link(back) => {
       word = characters[back.to..back.to + back.word_size].map(each => each.glyph).join("")
       "it returns to {sentence.name(characters, back.to)} and reads {word} as one word, which needs a link: symbol"

@@ -1,4 +1,4 @@
-import ./samples { Move, ample_symbols, each_sentence, nested_sentence, sample }
+import ./samples { Move, ample_symbols, each_sentence, nested_sentence, sample, try_sample }
 
 // Writes each character with its marks in brackets, and a hyphen for a link.
 fn notation(text: Str, order: [Int], supplied: Symbols) -> Text {
@@ -51,6 +51,13 @@ test "a return to a compound word needs a link" {
   expect textbook("吾日三省吾身", order) fails Refusal.no_link(Return { to: 2, word_size: 2, .. })
 }
 
+test "a character that's read twice can't be in a linked word, whether or not there's a link" {
+  supplied = Symbols { ..Symbols.textbook(), link: each(none, "-") }
+  expect notation("未省身", [1, 3, 1, 2], supplied) fails Refusal.links_twice_read(0)
+  expect notation("三未身", [2, 3, 1, 2], supplied) fails Refusal.links_twice_read(1)
+  expect with_link("未三省身", [1, 4, 2, 3, 1]) == "未[三]三[二]-省身[一]"
+}
+
 test "all four series nest, and a fifth level is refused" {
   expect textbook("abcdefghi", [5, 6, 4, 7, 3, 8, 2, 9, 1])
     == "a[地]b[乙]c[下]d[二]ef[一]g[上]h[甲]i[天]"
@@ -83,14 +90,22 @@ fn can_nest(order: [Size], allows_compounds: Bool) -> Bool {
 }
 
 // A pupil, who obeys whichever mark applies, and doesn't assume that returns nest.
-type Pupil { marks: List<Mark>, order: List<Size> = [], long_returns: List<LongReturn> = [] }
+type Pupil {
+  marks: List<Mark>,
+  order: List<Size> = [],
+  finished: List<Size> = [],  // The characters that have had their last reading.
+  long_returns: List<LongReturn> = [],
+}
 
 data LongReturn { from: Size, to: Size, level: Size }
 
 fn Pupil.read_from(edit self, start: Size) {
   var end = start
   while @marks[end].is_linked { end += 1 }
-  for at in start..=end { @order.push(at) }
+  for at in start..=end {
+    @order.push(at)
+    @finished.push(at)
+  }
 
   if start > 0 and @marks[start - 1].is_reversed { return @read_from(start - 1) }
   some(here) = @marks[start].numeral else return
@@ -98,7 +113,7 @@ fn Pupil.read_from(edit self, start: Size) {
     if @marks[at].numeral is some(there)
         and there.level == here.level
         and there.place > here.place
-        and not @order.has(at) {
+        and not @finished.has(at) {
       @long_returns.push(LongReturn { from: start, to: at, level: here.level })
       return @read_from(at)
     }
@@ -108,12 +123,13 @@ fn Pupil.read_from(edit self, start: Size) {
 fn expect_rules_hold(sentence: Sentence, marks: [Mark]) {
   var pupil = Pupil { marks }
   for at, mark in marks {
+    if sentence.characters[at].kana.second_reading != "" { pupil.order.push(at) }
     is_deferred = mark.is_reversed or (mark.numeral is some(numeral) and numeral.place > 0)
     continues_word = at > 0 and marks[at - 1].is_linked
     if not (sentence.silent.has(at) or is_deferred or continues_word) { pupil.read_from(at) }
   }
 
-  expect pupil.order == sentence.order
+  expect pupil.order == sentence.readings
   for at in sentence.silent { expect marks[at] == Mark { is_silent: true } }
   for outer in pupil.long_returns {
     for inner in pupil.long_returns {
@@ -151,4 +167,60 @@ test "the textbook's symbols are enough for any nested order of 7 characters" {
       expect_rules_hold(sentence, derive(sentence, supplied).marks)
     }
   })
+}
+
+// Whether each character that's named twice is first read after only those above it, and straight
+// before one below it.
+fn has_first_readings_going_down(numbers: [Int]) -> Bool {
+  every step, number in numbers {
+    if numbers[step + 1..].has(number) {
+      numbers[step + 1] > number and numbers[..step].all(earlier => earlier < number)
+    }
+  }
+}
+
+// Whether the order goes back to a character that's read twice and one beside it, as one word.
+fn links_twice_read(numbers: [Int]) -> Bool {
+  any step in 1..numbers.size {
+    (head, tail) = (numbers[step - 1], numbers[step])
+    tail == head + 1
+      and numbers[..step].any(earlier => earlier > tail)
+      and numbers.count(number => number == head or number == tail) > 2
+  }
+}
+
+test "every order of up to 6 characters, each read up to twice, is marked rightly or can't be" {
+  set_time_limit(120s)
+  size = each(1..=6)
+  supplied = ample_symbols(size)
+  var orders: List<List<Int>> = [[]]
+  while orders.pop() is some(numbers) {
+    if not has_first_readings_going_down(numbers) {
+      expect try_sample("字".repeat(size), numbers) fails sentence.Mistake.first_reading_misplaced(
+        _
+      )
+      continue
+    }
+
+    given = sample("字".repeat(size), numbers)
+    var last_readings = List<Size>()
+    for step, number in numbers {
+      if not numbers[step + 1..].has(number) { last_readings.push(Size(number - 1)) }
+    }
+
+    if not can_nest(last_readings, true) {
+      expect derive(given, supplied) fails Refusal.crossing(_)
+    } else if links_twice_read(numbers) {
+      expect derive(given, supplied) fails Refusal.links_twice_read(_)
+    } else {
+      marks = derive(given, supplied).marks
+      expect_rules_hold(given, marks)
+      once = sample("字".repeat(size), last_readings.map(at => at + 1))
+      expect marks == derive(once, supplied).marks
+    }
+
+    for number in 1..=size {
+      if numbers.count(other => other == number) < 2 { orders.push(numbers + [number]) }
+    }
+  }
 }

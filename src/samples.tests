@@ -4,7 +4,7 @@ import ./symbols { Series, Symbol, Symbols }
 
 // `order` counts from 1, as an editor does. The characters that it leaves out are silent, and those
 // that it names twice have a second reading.
-pub fn sample(text: Str, order: [Int]) -> Sentence {
+pub fn try_sample(text: Str, order: [Int]) -> Sentence {
   var characters = text.char_list().map(c => Character { glyph: "{c}" })
   positions = order.map(number => Size(number - 1))
   var silent = List<Size>()
@@ -13,7 +13,11 @@ pub fn sample(text: Str, order: [Int]) -> Sentence {
     if positions.count(other => other == at) == 2 { characters[at].kana.second_reading = "ず" }
   }
 
-  Sentence(characters, positions, silent) catch _ { panic("a sample's order is valid") }
+  Sentence(characters, positions, silent)
+}
+
+pub fn sample(text: Str, order: [Int]) -> Sentence {
+  try_sample(text, order) catch _ { panic("a sample's order is valid") }
 }
 
 // Visits every way to read some of `size` characters in some order, with the rest silent.
