@@ -26,7 +26,7 @@ OPENING, CLOSING = "「『（《【([{｢", "」』）》】)]}｣"
 KANA = [chr(code) for code in (*range(0x3041, 0x3097), *range(0x30A1, 0x30F7))] + ["ー"] * 9
 INK, GRAY = "#1c1917", "#9a938c"
 
-Kana = collections.namedtuple("Kana", "furigana okurigana", defaults=["", ""])
+Kana = collections.namedtuple("Kana", "furigana okurigana second_reading", defaults=["", "", ""])
 
 
 def nested_order(size, rng):
@@ -46,6 +46,13 @@ def nested_order(size, rng):
                 word.insert(0, skipped.pop())
             order += word
     return order
+
+
+def returned_to_alone(order):
+    """Returns the characters that could be read twice: those returned to, but not in a word."""
+    late = {at for at, lowest in zip(order, itertools.accumulate(order, max)) if at < lowest}
+    words = [pair for pair in zip(order, order[1:]) if pair[1] == pair[0] + 1 and pair[1] in late]
+    return late - set(itertools.chain(*words))
 
 
 def punctuated(glyph, rng):
@@ -74,14 +81,24 @@ class Sentence:
 
     def add_kana(self, rng):
         chances = [rng.choice([0, 0.3, 0.9]) for _ in Kana._fields]
+        returned_to = returned_to_alone(self.order)
         for at in self.order:
-            self.kana[at] = Kana(*(some_kana(rng) if rng.random() < p else "" for p in chances))
+            kana = Kana(*(some_kana(rng) if rng.random() < p else "" for p in chances))
+            self.kana[at] = kana if at in returned_to else kana._replace(second_reading="")
         self.replaced = {at for at in self.order if self.kana[at].furigana and rng.random() < 0.3}
 
+        order, reached = [], 0
+        for at in self.order:
+            order += [passed for passed in range(reached, at) if self.kana[passed].second_reading]
+            order.append(at)
+            reached = max(reached, at + 1)
+        self.order = order
+
     def item(self, at):
-        furigana, okurigana = self.kana[at]
+        furigana, okurigana, second_reading = self.kana[at]
         brackets = "[{}]" if at in self.replaced else "({})" if furigana else ""
-        return f"{at + 1}={brackets.format(furigana)}{okurigana}"
+        slash = "/" if second_reading else ""
+        return f"{at + 1}={brackets.format(furigana)}{okurigana}{slash}{second_reading}"
 
 
 def draw(title, sentences, edition, height):
@@ -109,21 +126,35 @@ def kana_beside(characters, column):
     """Returns each character's kana: those from its top down to the top of the next."""
     squares = [layout.square_of(item) for item in characters]
     tops, found = [square.top for square in squares], [Kana() for _ in squares]
+    ends = {}  # For each side of each character, where its kana have reached.
     for item in printed(column, *Kana._fields):
         box, role = layout.square_of(item), item.get("class")
         at = bisect.bisect(tops, box.top) - 1
-        square, so_far = squares[at], getattr(found[at], role)
+        square, is_left = squares[at], role == "second_reading"
         assert at >= 0 and (at + 1 == len(tops) or box.bottom < tops[at + 1])
         assert box.right - box.left < (square.right - square.left) / 2
-        assert 0 < box.left - square.right < 10
+        assert 0 < (square.left - box.right if is_left else box.left - square.right) < 10
         if role == "okurigana":
             assert box.top > (square.top + square.bottom) / 2
-        else:
+        elif role == "furigana":
             assert not found[at].okurigana
 
         # Kana start level with their character, and run on down from there without a break.
-        assert box.bottom <= square.bottom or (any(found[at]) and box.top - above.bottom < 5)
-        found[at], above = found[at]._replace(**{role: so_far + item.text}), box
+        assert box.bottom <= square.bottom or box.top - ends[at, is_left] < 5
+        ends[at, is_left] = box.bottom
+        found[at] = found[at]._replace(**{role: getattr(found[at], role) + item.text})
+    return found
+
+
+def numbers_beside(characters, column):
+    """Returns each character's numbers from the top. All are level with it, and on its left."""
+    squares = [layout.square_of(item) for item in characters]
+    tops, found = [square.top for square in squares], [[] for _ in squares]
+    for item in printed(column, "number"):
+        at = bisect.bisect(tops, int(item.get("y"))) - 1
+        assert at >= 0 and int(item.get("y")) < squares[at].bottom
+        assert int(item.get("x")) < squares[at].left
+        found[at].append(item.text)
     return found
 
 
@@ -154,7 +185,7 @@ class Page:
         self.colors += [item.get("fill") for item in characters]
         self.marks += [[] for _ in characters]
         self.kana += kana_beside(characters, column)
-        self.numbers += [item.text for item in printed(column, "number")]
+        self.numbers += numbers_beside(characters, column)
         for item in printed(column, "mark", "link"):
             at = start + bisect.bisect(baselines, int(item.get("y"))) - 1
             self.marks[at].append(item.text)
@@ -170,14 +201,14 @@ class Page:
                 target = start + bisect.bisect(baselines, points[-2])
             else:
                 target = self.arriving.pop(lane)
-                labels.append((lane, "top", self.numbers[target]))
+                labels.append((lane, "top", self.numbers[target][-1]))
             assert path.get("stroke") == self.mark_colors[target]
             if starts_here:
                 self.arrows[start + bisect.bisect(baselines, points[1])] = target
             else:
                 assert lane not in arriving
                 arriving[lane] = target
-                labels.append((lane, "bottom", self.numbers[target]))
+                labels.append((lane, "bottom", self.numbers[target][-1]))
         assert sorted(labels) == sorted(
             (int(item.get("x")), "top" if int(item.get("y")) < 0 else "bottom", item.text)
             for item in printed(column, "continued")
@@ -186,10 +217,12 @@ class Page:
         self.arriving = arriving
 
 
-def follow(marks, silent):
-    """Returns the order that the marks give, and where each return goes from and to."""
+def follow(marks, kana, silent):
+    """Returns the order that the marks and kana give, and where each return goes from and to."""
     order, returns, waiting = [], {}, [[] for _ in SERIES]
     for at, here in enumerate(marks):
+        if kana[at].second_reading:
+            order.append(at)
         if at in silent or (at > 0 and "―" in marks[at - 1]):
             continue
         level, place = NUMERALS.get(here[0], (0, 0)) if here else (0, 0)
@@ -240,13 +273,15 @@ def check(title, sizes, height, has_kana, rng):
     assert beginner.text == plain.text == text
     assert beginner.written == plain.written == "".join(each.written for each in sentences)
     assert beginner.kana == plain.kana == [kana for each in sentences for kana in each.kana]
-    assert beginner.marks == plain.marks and not plain.numbers and not plain.arrows
-    assert follow(plain.marks, silent) == (order, beginner.arrows)
+    assert beginner.marks == plain.marks and not any(plain.numbers) and not plain.arrows
+    assert follow(plain.marks, plain.kana, silent) == (order, beginner.arrows)
 
     numbers = []
     for sentence in sentences:
-        steps = {at: str(step + 1) for step, at in enumerate(sentence.order)}
-        numbers += [steps.get(at, "×") for at in range(len(sentence.text))]
+        steps = collections.defaultdict(list)
+        for step, at in enumerate(sentence.order):
+            steps[at].append(str(step + 1))
+        numbers += [steps.get(at, ["×"]) for at in range(len(sentence.text))]
     assert beginner.numbers == numbers
     assert beginner.colors == [GRAY if at in silent else INK for at in range(len(text))]
     assert set(plain.colors) == {INK}
