@@ -1,5 +1,5 @@
 import ./columns { Height }
-import ./samples { sample }
+import ./samples { sample, texts_of }
 import ./symbols { Symbols }
 
 // Returns each column's drawing.
@@ -12,11 +12,6 @@ fn guided(text: Str, order: [Int], height: Height) -> List<Text> {
 
   _ = add(marked, split, edit settings)
   settings.map(setting => setting.body.xml())
-}
-
-fn texts_of(role: Str, body: Str) -> Text {
-  lines = body.lines().filter(line => line.contains("class=\"{role}\""))
-  lines.map(line => line.trim_suffix("</text>").cut_last('>').1 else "").join(" ")
 }
 
 test "each character has its place in the order, or a cross if it's silent" {

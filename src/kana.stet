@@ -70,3 +70,14 @@ table narrow(typed: Char) -> Char {
 fn is_all_kana(text: Str) -> Bool {
   text.char_list().all(c => c is 'ぁ'..='ゖ' | 'ァ'..='ヶ' | 'ー')
 }
+
+// Each katakana is 0x60 places after its hiragana. ー is both.
+pub fn to_hiragana(kana: Str) -> Text {
+  var hiragana = ""
+  for c in kana.chars {
+    code = if c is 'ァ'..='ヶ' { Int(c) - 0x60 } else { Int(c) }
+    hiragana.push_char(Char.of(u32(code)) else panic("every hiragana is a Char"))
+  }
+
+  hiragana
+}

@@ -49,3 +49,7 @@ test "a second reading follows a slash of either width" {
   ) fails Malformed.bad_second_reading
   expect parse_item("未=(いま/ず)") fails Malformed.bad_furigana
 }
+
+test "katakana become hiragana" {
+  expect to_hiragana("ァアガッヰンヴヵヶーぁずゖ") == "ぁあがっゐんゔゕゖーぁずゖ"
+}

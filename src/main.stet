@@ -1,4 +1,4 @@
-// kaeriten [FILE] [--edition beginner|marks] [--height N] [-o FILE]
+// kaeriten [FILE] [--edition beginner|marks] [--height N] [--reading] [-o FILE]
 import cli
 import io
 import system
@@ -8,20 +8,25 @@ import ./fields { Problem }
 import ./marking { Marked }
 import ./page
 import ./source
+import ./writing
 
 // Draws classical Chinese in vertical columns as SVG, with return marks for its Japanese reading.
 data Options {
   file: cli.FileOrDash?,         // the sentences and their reading orders, or else standard input
   edition: Edition = :beginner,  // a beginner's has numbers and guide arrows as well as marks
   height: Height = 10,           // the most characters in a column
-  out: cli.FileOrDash?,          // where to save the picture, or else standard output
+  reading: Bool,                 // write the Japanese reading out as text, in place of the picture
+  out: cli.FileOrDash?,          // where to save the output, or else standard output
 }
 
 Options is cli.Cli {
   file as "FILE", edition as "--edition", height as "--height N", out as "-o --out FILE"
 }
 
-fn render(input: [u8], format: page.Format) -> Text {
+type Output = picture(page.Format) | reading
+
+// The marks are derived for the reading too, so that it's refused whenever the picture would be.
+fn render(input: [u8], output: Output) -> Text {
   // Nothing is drawn unless all the sentences could be marked, and they keep the editor's order.
   claim before page.draw(_, drawn, supplied, _) {
     any source.parse(bytes) returned given {
@@ -32,7 +37,16 @@ fn render(input: [u8], format: page.Format) -> Text {
     }
   }
 
-  claim if succeeds { page.draw returned result }
+  claim before writing.write_all(written) {
+    any source.parse(bytes) returned given {
+      bytes == input
+        and written.size == given.entries.size
+        and every i, marked in written { marked.sentence == given.entries[i].sentence }
+    }
+  }
+
+  claim if succeeds and output is :picture(_) { page.draw returned result }
+  claim if succeeds and output is :reading { writing.write_all returned result }
 
   parsed = source.parse(input)
   var sentences = List<Marked>()
@@ -45,7 +59,10 @@ fn render(input: [u8], format: page.Format) -> Text {
     sentences.push(marked)
   }
 
-  page.draw(parsed.title, sentences, parsed.symbols, format)
+  match output {
+    :picture(format) => page.draw(parsed.title, sentences, parsed.symbols, format)
+    :reading => writing.write_all(sentences)
+  }
 }
 
 // Prints the message on standard error, with any control characters escaped, and returns the code.
@@ -76,7 +93,7 @@ fn stat_stream(path: Path) -> system.Stat? {
 }
 
 fn main() -> u8 {
-  // After a mistake or a refusal, no picture is printed or saved.
+  // After a mistake or a refusal, nothing is printed or saved.
   claim before io.save_or_print(_, _) { render returned _ }
   claim never uses files except [files.read, io.save_or_print]
   claim never uses Stdout except [cli.read, cli.report, io.save_or_print]
@@ -85,14 +102,18 @@ fn main() -> u8 {
   out = options.out?.path()
   input = read_input(options.file?.path()) catch e { return report(2, "{e}") }
   is_same = input.is_at(out) catch e { return report(3, "{e}") }
-  if is_same { return report(2, "the picture would overwrite the input") }
-
   format = page.Format { edition: options.edition, height: options.height }
-  picture = render(input.bytes, format) catch problem {
+  output = if options.reading { Output.reading } else { Output.picture(format) }
+  if is_same {
+    what = if options.reading { "reading" } else { "picture" }
+    return report(2, "the {what} would overwrite the input")
+  }
+
+  rendered = render(input.bytes, output) catch problem {
     place = if problem.line is some(line) { "line {line}: " } else { "" }
     return report(1, place + problem.message)
   }
 
-  io.save_or_print(out, add => add(picture)) catch e { return report(3, "{e}") }
+  io.save_or_print(out, add => add(rendered)) catch e { return report(3, "{e}") }
   0
 }

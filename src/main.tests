@@ -3,9 +3,12 @@ import tasks
 import server/scenarios {
   CommandResult, check_all_or_nothing, read_file, run_command, start_command,
 }
+import ./samples { texts_of }
 
 const lesson = "title: 論語\nlink: -\nlevel: 一 二\nlevel: 上 (中) 下\n"
   + "text: 「学而時習之。」\norder: 1 時 5 4\nsilent: 2\n"
+
+const with_kana = "text: 未知『生』。\norder: 1 3 2 1\nkana: 未=(いま)ダ/ず 2=[し]ラ 生=ヲ\n"
 
 fn with_tool(scene: fn()) {
   scenarios.run(main, autostart: false, files: [("in", lesson), ("old.svg", "old")], scene)
@@ -95,12 +98,13 @@ test "whatever fails, a saved picture is the old one or the new one" with scenar
 
 // Changes one byte of a valid input, or truncates the input there.
 test "damaged input doesn't hang or crash the program" (position: u16, new_byte: u8?) {
-  var input = copy lesson.bytes
+  output = each(Output.picture(page.Format { edition: :beginner, height: 3 }), Output.reading)
+  var input = copy each(lesson, lesson + with_kana).bytes
   index = Int(position) % input.size
   if new_byte is some(byte) { input[index] = byte } else { input.truncate(index) }
   _ = tasks.isolated(
     limits: tasks.Limits { cpu: :total(1s), memory: 1 << 28 },
-    () => render(input, page.Format { edition: :beginner, height: 3 }).size catch Problem(_) { 0 },
+    () => render(input, output).size catch Problem(_) { 0 },
   )
 }
 
@@ -109,5 +113,104 @@ test "a reader that goes away ends the tool with 141" with scenarios {
     process = start_command("in")
     process.close_output()
     expect process.wait_for_exit(1m) == 141
+  })
+}
+
+test "--reading gives a line for each sentence, without the title" with scenarios {
+  with_tool(() => {
+    input = """
+      title: 故事成語
+      text: 子曰、「学而時習之。」
+      order: 子 曰 学 時 之 習
+      silent: 而
+      kana: 曰=(い)ハク 学=(まな)ビテ 時=ニ 習=フ 之=(これ)ヲ
+      text: 不入虎穴、不得虎子。
+      order: 3 4 2 1 7 8 6 5
+      kana: 1=[ず]ンバ 入=ラ 穴=ニ 5=[ず] 得=(え) 子=ヲ
+
+      """
+
+    expect run_command("--reading", input: input) == CommandResult {
+      stdout: "子曰はく、「学びて時に之を習ふ。」\n虎穴に入らずんば、虎子を得ず。\n",
+    }
+  })
+}
+
+test "--reading writes out both readings of a character" with scenarios {
+  with_tool(() => {
+    input = """
+      text: 未知生、焉知死。
+      order: 1 3 2 1 4 6 5
+      kana: 未=(いま)ダ/ず 2=ラ 生=ヲ 焉=(いづ)クンゾ 5=ラン 死=ヲ
+      text: 不知老之将至。
+      order: 老 之 将 至 将 知 不
+      kana: 不=[ず] 知=ラ 老=イ 之=[の] 将=(まさ)ニ/すルヲ 至=ラント
+      text: 過猶不及。
+      order: 過 猶 及 不 猶
+      kana: 過=ギタルハ 猶=(な)ホ/ごとシ 不=[ざ]ルガ 及=バ
+
+      """
+
+    expect run_command("--reading", input: input) == CommandResult {
+      stdout: "未だ生を知らず、焉くんぞ死を知らん。\n老いの将に至らんとするを知らず。\n過ぎたるは猶ほ及ばざるがごとし。\n",
+    }
+  })
+}
+
+test "the reading is saved as a picture is, and never over the input" with scenarios {
+  with_tool(() => {
+    expect run_command("in --reading -o old.svg") == CommandResult {}
+    expect read_file("old.svg") == "「学時之習。」\n"
+    expect run_command("in --reading -o in") == failure(2, "the reading would overwrite the input")
+  })
+}
+
+test "a saved picture has the marks, numbers and kana of a character that's read twice"
+    with scenarios {
+  with_tool(() => {
+    input = """
+      text: 不知老之将至。
+      order: 老 之 将 至 将 知 不
+      kana: 不=[ず] 知=ラ 老=イ 之=[の] 将=(まさ)ニ/すルヲ 至=ラント
+
+      """
+
+    expect run_command("-o page.svg", input: input) == CommandResult {}
+    picture = read_file("page.svg") else ""
+    expect texts_of("mark", picture) == "レ 二 一 レ"
+    expect texts_of("number", picture) == "7 6 1 2 3 5 4"
+    expect texts_of("furigana", picture) == "ず の ま さ"
+    expect texts_of("okurigana", picture) == "ラ イ ニ ラ ン ト"
+    expect texts_of("second_reading", picture) == "す ル ヲ"
+  })
+}
+
+test "a mistake gives no output, and is the same for the picture and the reading" with scenarios {
+  with_tool(() => {
+    options = each("", "--reading", "--reading -o old.svg")
+    for (input, line, named) in [
+      ("text: 学而時習之。\norder: 1 3 5 4\nsilent: 2\nkana: 学=ビ 而=テ\n", 4, "而 (2) is silent"),
+      (
+        "text: 未知生。\norder: 3 1 2 1\nkana: 未=(いま)ダ/ず 知=ラ 生=ヲ\n",
+        2,
+        "未 (1) has to have",
+      ),
+      (
+        "text: 未知生。\norder: 1 3 2 1\nkana: 未=(いま)ダ 知=ラ 生=ヲ\n",
+        2,
+        "未 (1) is named more",
+      ),
+      (
+        "link: ―\ntext: 読書。\norder: 2 1\nkana: 読=ム 書=ヲ\n"
+          + "text: 撫而育之。\norder: 之 撫 育\nsilent: 而\nkana: 育=ス 之=ヲ\n",
+        6,
+        "would cross",
+      ),
+    ] {
+      done = run_command(options, input: input)
+      expect done == CommandResult { exit_code: 1, stderr: run_command("", input: input).stderr }
+      expect done.stderr.starts_with("kaeriten: line {line}: ") and done.stderr.contains(named)
+      expect read_file("old.svg") == "old"
+    }
   })
 }

@@ -70,3 +70,9 @@ pub fn ample_symbols(count: Size) -> Symbols {
 
   Symbols { reversal: "レ", levels, link: "-" }
 }
+
+// The texts that a drawing has with this class, in the order that they're drawn.
+pub fn texts_of(role: Str, body: Str) -> Text {
+  lines = body.lines().filter(line => line.contains("class=\"{role}\""))
+  lines.map(line => line.trim_suffix("</text>").cut_last('>').1 else "").join(" ")
+}
