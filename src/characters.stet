@@ -8,14 +8,12 @@ pub fn split(text: Str) -> List<Character> {
   var characters = List<Character>(), pending = List<Text>()
   for word in unicode.words(text) {
     for glyph in unicode.graphemes(word) {
-      category = unicode.category(glyph.char_list()[0])
-      if not category.label.starts_with("P") {
+      if not category_of(glyph).label.starts_with("P") {
         characters.push(Character { glyph, before: replace(edit pending, []) })
         continue
       }
 
-      opens = category is :open_punctuation | :initial_punctuation
-      if opens or characters.is_empty() or not pending.is_empty() {
+      if is_opening(glyph) or characters.is_empty() or not pending.is_empty() {
         pending.push(glyph)
       } else {
         characters[characters.size - 1].after.push(glyph)
@@ -26,3 +24,14 @@ pub fn split(text: Str) -> List<Character> {
   if edit characters.last() is some(last) { last.after.append(pending) }
   characters
 }
+
+// Quotation marks such as “ and ” count as brackets.
+pub fn is_opening(glyph: Str) -> Bool {
+  category_of(glyph) is :open_punctuation | :initial_punctuation
+}
+
+pub fn is_closing(glyph: Str) -> Bool {
+  category_of(glyph) is :close_punctuation | :final_punctuation
+}
+
+fn category_of(glyph: Str) -> unicode.Category { unicode.category(glyph.char_list()[0]) }

@@ -1,7 +1,7 @@
 // These tests run the real main on a simulated machine.
 import tasks
 import server/scenarios {
-  CommandResult, check_all_or_nothing, read_file, run_command, start_command,
+  CommandResult, check_all_or_nothing, read_file, run_command, start_command, write_file,
 }
 import ./samples { texts_of }
 
@@ -154,6 +154,25 @@ test "--reading writes out both readings of a character" with scenarios {
     expect run_command("--reading", input: input) == CommandResult {
       stdout: "未だ生を知らず、焉くんぞ死を知らん。\n老いの将に至らんとするを知らず。\n過ぎたるは猶ほ及ばざるがごとし。\n",
     }
+  })
+}
+
+test "--edition and --height don't change the reading" with scenarios {
+  with_tool(() => {
+    input = """
+      link: ―
+      text: 吾日三省吾身。
+      order: 1 2 5 6 3 4
+      kana：１＝（われ）　日＝ニ　５＝(わ）ガ　身＝ヲ　省＝ス
+      text: 読『論語』、学礼。
+      order: 論 語 読 礼 学
+
+      """
+
+    write_file("in.txt", input)
+    options = each("", " --edition marks --height 2")
+    expect run_command("in.txt --reading{options}")
+      == CommandResult { stdout: "吾日に吾が身を三省す。\n『論語』読、礼学。\n" }
   })
 }
 

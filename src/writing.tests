@@ -1,3 +1,4 @@
+import ./characters
 import ./source
 
 fn written(text: Str, order: Str, more: Str = "") -> Text {
@@ -25,4 +26,107 @@ test "punctuation comes before the first reading of anything below it, or else a
   expect written("学、未成", "1 2 3 2", "kana: 未=ダ/ず") == "学、未だ成ず"
   expect written("読書、也。", "2 1", "silent: 也") == "書読、。"
   expect written("…読書", "2 1") == "…書読"
+}
+
+test "a closing bracket comes straight after the last reading in its pair, if that's sooner" {
+  expect written("読『論語』。", "2 3 1", "kana: 読=ム 語=ヲ") == "『論語を』読む。"
+  expect written("読“論語”。", "2 3 1") == "“論語”読。"
+  expect written("曰「読『書』。」", "3 2 1") == "「『書』読。」曰"
+  expect written("曰「未来。」", "2 3 2 1", "kana: 未=ダ/ず") == "「未だ来ず。」曰"
+  expect written("「読」書", "2 1") == "「」書読"
+}
+
+test "a closing bracket pairs with the nearest opening one that's unpaired, if any" {
+  expect written("曰「読『書」。", "3 2 1") == "「『書」読曰。"
+  expect written("読書」。", "2 1") == "書読」。"
+  expect written("読書「也」", "2 1", "silent: 也") == "書読「」"
+}
+
+// The rest is a model, from the ticket's words.
+
+table Token   | text: Str {
+  plain       | "字"
+  silent      | "而"
+  skipped     | "読"
+  read_twice  | "未"
+  stop        | "、"
+  open        | "「"
+  close       | "」"
+  open_quote  | "“"
+  close_quote | "”"
+}
+
+// `order` has the indexes of the tokens that are read. `spelled` has the text of each reading.
+fn model(tokens: [Token], order: [Size], spelled: [Text]) -> Text {
+  var waiting = List<Size>(), unpaired = List<Size>(), opened_at = Map<Size, Size>()
+  for at, token in tokens {
+    if token is :stop | :open | :close | :open_quote | :close_quote { waiting.push(at) }
+    if token is :open | :open_quote { unpaired.push(at) }
+    if token is :close | :close_quote and unpaired.pop() is some(start) { opened_at[at] = start }
+  }
+
+  var line = ""
+  for step, at in order {
+    while waiting.first() is some(mark) and mark < at { line.add(tokens[waiting.remove(0)].text) }
+    line.add(spelled[step])
+    for end, start in opened_at {
+      if start < at < end and not order[step + 1..].any(later => start < later < end) {
+        while waiting.first() is some(mark) and mark <= end {
+          line.add(tokens[waiting.remove(0)].text)
+        }
+      }
+    }
+  }
+
+  line + waiting.map(mark => tokens[mark].text).join("")
+}
+
+// After each plain character, the reader goes back to as many skipped ones as `returns` says.
+fn expect_model_agrees(given: [Token], returns: Size) {
+  tokens = given + [Token.plain]
+  var order = List<Size>(), skipped = List<Size>()
+  for at, token in tokens {
+    if token is :plain | :read_twice { order.push(at) }
+    if token is :skipped | :read_twice { skipped.push(at) }
+    if token is :plain {
+      order.append(skipped.split_off(max(skipped.size - returns, 0)).reversed())
+    }
+  }
+
+  order.append(skipped.reversed())
+  for ending in [tokens, tokens + [Token.stop, Token.close]] {
+    var text = characters.split(ending.map(token => token.text).join(""))
+    var positions = Map<Size, Size>(), silent = List<Size>()
+    for at, token in ending {
+      if token is not :plain | :silent | :skipped | :read_twice { continue }
+      position = positions.size
+      positions[at] = position
+      if token is :silent { silent.push(position) } else { text[position].glyph = "{at};" }
+      if token is :read_twice { text[position].kana.second_reading = "ズ" }
+    }
+
+    spelled = List.filled_by(order.size, step => {
+      if order[..step].has(order[step]) { "ず" } else { "{order[step]};" }
+    })
+
+    readings = order.map(at => positions.get(at) else panic("it's a character"))
+    expect write(Sentence(text, readings, silent)) == model(ending, order, spelled)
+  }
+}
+
+test "every short sentence is written as the model writes it" {
+  set_time_limit(120s)
+  returns = each(0, 1, 9)
+  var texts: List<List<Token>> = [[]]
+  while texts.pop() is some(tokens) {
+    expect_model_agrees(tokens, returns)
+    if tokens.size == 5 { continue }
+    for token in Token.all {
+      if token is not :open_quote | :close_quote { texts.push(tokens + [token]) }
+    }
+  }
+}
+
+test "a long sentence is written as the model writes it" (tokens: List<Token>) {
+  expect_model_agrees(tokens, each(0, 1, 2, 9))
 }

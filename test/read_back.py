@@ -5,6 +5,7 @@ import collections
 import itertools
 import os
 import random
+import re
 import subprocess
 import xml.etree.ElementTree as ET
 
@@ -23,6 +24,8 @@ NUMERALS = {
     for place, symbol in enumerate(series)
 }
 OPENING, CLOSING = "「『（《【([{｢", "」』）》】)]}｣"
+PUNCTUATION = "[" + re.escape("、。？…" + OPENING + CLOSING) + "]"
+TO_HIRAGANA = dict(zip(range(0x30A1, 0x30F7), range(0x3041, 0x3097)))
 KANA = [chr(code) for code in (*range(0x3041, 0x3097), *range(0x30A1, 0x30F7))] + ["ー"] * 9
 INK, GRAY = "#1c1917", "#9a938c"
 
@@ -75,7 +78,7 @@ class Sentence:
         self.written = "".join(
             punctuated(glyph, rng) if rng.random() < 0.3 else glyph for glyph in self.text
         )
-        self.kana = [Kana()] * size
+        self.kana, self.replaced = [Kana()] * size, set()
         if has_kana:
             self.add_kana(rng)
 
@@ -101,7 +104,7 @@ class Sentence:
         return f"{at + 1}={brackets.format(furigana)}{okurigana}{slash}{second_reading}"
 
 
-def draw(title, sentences, edition, height):
+def run(title, sentences, *options):
     source = SETTINGS + (f"title: {title}\n" if title else "")
     for sentence in sentences:
         source += f"text: {sentence.written}\n"
@@ -109,9 +112,12 @@ def draw(title, sentences, edition, height):
             source += f"{key}: {' '.join(str(at + 1) for at in positions)}\n"
         if items := [sentence.item(at) for at, kana in enumerate(sentence.kana) if any(kana)]:
             source += f"kana: {' '.join(items)}\n"
-    command = [os.environ["PROGRAM"], "--edition", edition, "--height", str(height)]
-    done = subprocess.run(command, input=source.encode(), stdout=subprocess.PIPE, check=True)
-    svg = ET.fromstring(done.stdout)
+    command = [os.environ["PROGRAM"], *options]
+    return subprocess.run(command, input=source.encode(), stdout=subprocess.PIPE, check=True).stdout
+
+
+def draw(title, sentences, edition, height):
+    svg = ET.fromstring(run(title, sentences, "--edition", edition, "--height", str(height)))
     layout.check(svg)
     return svg
 
@@ -259,6 +265,23 @@ def check_breaks(starts, sentences, returns, height):
             assert end == max(allowed - splitting, default=start + height)
 
 
+def check_reading(lines, sentences, page, order):
+    """The written-out reading is what a pupil reads from the page, with all its punctuation."""
+    replaced = [at in each.replaced for each in sentences for at in range(len(each.text))]
+    spoken, begun = [], set()
+    for at in order:
+        furigana, okurigana, second_reading = page.kana[at]
+        first_reading = (furigana if replaced[at] else page.text[at]) + okurigana
+        spoken.append((second_reading if at in begun else first_reading).translate(TO_HIRAGANA))
+        begun.add(at)
+
+    words = iter(spoken)
+    assert lines.pop() == "" and len(lines) == len(sentences)
+    for line, sentence in zip(lines, sentences):
+        assert re.sub(PUNCTUATION, "", line) == "".join(next(words) for _ in sentence.order)
+        assert re.findall(PUNCTUATION, line) == re.findall(PUNCTUATION, sentence.written)
+
+
 def check(title, sizes, height, has_kana, rng):
     sentences = [Sentence(size, has_kana, rng) for size in sizes]
     text, order = [], []
@@ -275,6 +298,7 @@ def check(title, sizes, height, has_kana, rng):
     assert beginner.kana == plain.kana == [kana for each in sentences for kana in each.kana]
     assert beginner.marks == plain.marks and not any(plain.numbers) and not plain.arrows
     assert follow(plain.marks, plain.kana, silent) == (order, beginner.arrows)
+    check_reading(run(title, sentences, "--reading").decode().split("\n"), sentences, plain, order)
 
     numbers = []
     for sentence in sentences:
