@@ -114,16 +114,24 @@ def extent(boxes, dx=0, dy=0):
     return around([(x + dx, y + dy) for x, y in corners], "extent")
 
 
+def check_apart(shapes):
+    """Goes down the boxes, comparing each with those of other shapes that reach down to it."""
+    boxes = sorted((box.top, index, box) for index, shape in enumerate(shapes) for box in shape)
+    level = []
+    for top, index, box in boxes:
+        level = [(owner, other) for owner, other in level if other.bottom > top]
+        for owner, other in level:
+            assert owner == index or not overlap(box, other), (box, other)
+        level.append((index, box))
+
+
 def check(svg):
     width, height = int(svg.get("width")), int(svg.get("height"))
     assert svg.get("viewBox") == f"0 0 {width} {height}"
     room = Box(0, 0, width, height, "what's left of the page")
     for group in svg.findall("*[@class]"):
         shapes = shapes_in(group)
-        bounded = [(shape, extent(shape)) for shape in shapes]
-        for (a, a_extent), (b, b_extent) in itertools.combinations(bounded, 2):
-            if overlap(a_extent, b_extent):
-                assert not any(overlap(*pair) for pair in itertools.product(a, b)), (a, b)
+        check_apart(shapes)
 
         # Each column is wholly on the left of the one before, with its guides.
         taken = extent(itertools.chain(*shapes), *numbers_in(group.get("transform")))
