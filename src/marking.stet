@@ -7,7 +7,7 @@ import ./reading {
   has_no_repeats, is_joined, is_late, is_target, nests, source_of, starts_word, step_of,
 }
 import ./returns { Return, Run, are_apart, are_made_by, are_nested, are_runs_of, first_of }
-import ./sentence { Character, Sentence, has_steps }
+import ./sentence { Character, Sentence, has_steps, with_first_readings }
 import ./symbols { Series, Symbols }
 
 part proofs/marking
@@ -19,6 +19,8 @@ pub type Marked {
   pub readonly returns: List<Return>,
 }
   claim follow(@marks) == @sentence.order
+  claim with_first_readings(@sentence.characters, follow(@marks)) == @sentence.readings
+  claim not links_twice_read(@marks, @sentence.characters)
   claim @marks.size == @sentence.characters.size
   claim every at, mark in @marks { mark.is_silent == @sentence.silent.has(at) }
 
@@ -31,6 +33,14 @@ pub type Marked {
 
   // Each long return has one series at both ends, and only earlier ones between them.
   claim every back in @returns { back.is_reversal or has_own_series(@marks, back) }
+
+spec fn is_in_linked_word(marks: [Mark], at: Int) -> Bool {
+  marks.get(at)?.is_linked == true or marks.get(at - 1)?.is_linked == true
+}
+
+spec fn links_twice_read(marks: [Mark], characters: [Character]) -> Bool {
+  any at, character in characters { character.is_read_twice() and is_in_linked_word(marks, at) }
+}
 
 spec fn has_own_series(marks: [Mark], back: Return) -> Bool {
   marks.get(back.from)?.numeral is some(here)
@@ -85,10 +95,30 @@ pub fn derive(sentence: Sentence, supplied: Symbols) -> Marked {
     }
   }
 
+  // It's only refused for linking a character that's read twice if any marks that gave it would.
+  claim if fails :links_twice_read(at) {
+    sentence.characters.get(at)?.is_read_twice() == true and every other: List<Mark> {
+      if follow(other) == sentence.order { is_in_linked_word(other, at) }
+    }
+  }
+
   // It's only refused for want of a series if there's no way to choose them for its runs.
   claim if returns.find(sentence) returns found {
     every chosen: List<Size> {
       if fits(returns.runs(found), supplied.levels, chosen) { never fails :no_series(_, _) }
+    }
+  }
+
+  // There are no other grounds: an order that the marks can express is accepted.
+  claim every other: List<Mark> {
+    every chosen: List<Size> {
+      if follow(other) == sentence.order
+          and not links_twice_read(other, sentence.characters)
+          and (supplied.link is not none or every mark in other { not mark.is_linked })
+          and returns.find(sentence) returns found
+          and fits(returns.runs(found), supplied.levels, chosen) {
+        succeeds
+      }
     }
   }
 
@@ -98,6 +128,16 @@ pub fn derive(sentence: Sentence, supplied: Symbols) -> Marked {
 
   found = returns.find(sentence) catch crossing { fail Refusal.crossing(crossing) }
   if find_twice_read_in_word(sentence.characters, found) is some(at) {
+    prove every other: List<Mark> {
+      if follow(other) == sentence.order { is_in_linked_word(other, at) }
+    } by {
+      if is_joined(sentence.order, at) {
+        joined_needs_link(other, sentence.order, at)
+      } else {
+        joined_needs_link(other, sentence.order, at + 1)
+      }
+    }
+
     fail Refusal.links_twice_read(at)
   }
 
@@ -130,6 +170,20 @@ pub fn derive(sentence: Sentence, supplied: Symbols) -> Marked {
 
 // Returns the position of a character that's read twice, if one is in a compound word.
 fn find_twice_read_in_word(characters: [Character], found: [Return]) -> Size? {
+  proved require every back in found { back.to + back.word_size <= characters.size }
+  claim if result is some(at) {
+    at < characters.size and characters[at].is_read_twice() and any back in found {
+      back.word_size != 1 and back.to <= at < back.to + back.word_size
+    }
+  }
+
+  claim if result is none {
+    every back in found {
+      back.word_size == 1
+        or every at in back.to..back.to + back.word_size { not characters[at].is_read_twice() }
+    }
+  }
+
   for back in found {
     if back.word_size == 1 { continue }
     for at in back.to..back.to + back.word_size {

@@ -1,6 +1,8 @@
 // A sentence with its reading order. Positions count its characters from 0, without punctuation.
 import ./kana { Kana }
-import ./reading { has_no_repeats, step_of }
+import ./reading { has_no_repeats, reached_by, step_of }
+
+part proofs/sentence
 
 // A character, with its kana and the punctuation that stays beside it when a column ends.
 pub data Character {
@@ -22,6 +24,7 @@ pub type Sentence {
 }
   claim accounts_for(@characters.size, @order, @silent)
   claim have_no_kana(@characters, @silent)
+  claim with_first_readings(@characters, @order) == @readings
 
 // Each of these holds the position that's at fault.
 pub type Mistake =
@@ -62,6 +65,23 @@ pub proof fn has_steps(sentence: Sentence) {
 proof fn counts_both(positions: [Size], first: Int, second: Int) {
   require 0 <= first < second < positions.size, positions[first] == positions[second]
   claim times(positions, positions[first]) >= 2
+}
+
+// What a pupil reads who goes through an order, and on the way down to each of its characters gives
+// a first reading to any that they pass with a second one printed beside it.
+pub spec fn with_first_readings(characters: [Character], order: [Size]) -> [Int] {
+  last = order.last() else return []
+  earlier = order[..order.size - 1]
+  passed = read_twice_in(characters, reached_by(earlier, earlier.size), last)
+  with_first_readings(characters, earlier) + passed + [last]
+}
+
+spec fn read_twice_in(characters: [Character], start: Int, end: Int) -> [Int] {
+  decreases max(end - start, 0)
+
+  if end <= start { return [] }
+  above = read_twice_in(characters, start, end - 1)
+  if characters.get(end - 1)?.is_read_twice() == true { above + [end - 1] } else { above }
 }
 
 // Each character is read once, or twice if it has a second reading, or else is declared silent.
@@ -127,8 +147,34 @@ fn check_mentions(characters: [Character], readings: [Size], silent: [Size]) {
 }
 
 fn without_first_readings(characters: [Character], readings: [Size]) -> List<Size> {
+  proved require suit_kana(characters, readings)
+  claim succeeds == has_first_readings_in_place(readings)
+  claim if succeeds { with_first_readings(characters, result) == readings }
+  claim if succeeds {
+    (every at in result { at < characters.size })
+      and every at in 0..characters.size { times(result, at) == min(times(readings, at), 1) }
+  }
+
   var order = List<Size>(), is_begun = List.filled(characters.size, false), reached = 0
   for step, at in readings {
+    invariant reached == reached_by(readings, step)
+    invariant every other in order { other < characters.size }
+    invariant every other, character in characters {
+      is_begun[other] == (times(readings[..step], other) > 0)
+        and times(order, other)
+          == times(readings[..step], other) - Int(is_begun[other] and character.is_read_twice())
+    }
+
+    invariant every done in 0..step {
+      if is_first_reading(readings, done) { is_on_the_way_down(readings, done) }
+    }
+
+    invariant if has_first_readings_in_place(readings) {
+      gives_readings(characters, order, readings, step)
+    }
+
+    proof is_first_if_new(characters, readings, step)
+    proof if has_first_readings_in_place(readings) { goes_on(characters, order, readings, step) }
     if not characters[at].is_read_twice() or is_begun[at] {
       order.push(at)
     } else if at < reached or readings[step + 1] <= at {

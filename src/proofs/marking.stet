@@ -130,5 +130,5 @@ proof fn is_in_a_word(order: [Size], found: [Return], at: Int) {
 
 proof fn joined_needs_link(marks: [Mark], order: [Size], at: Int) {
   require crosses_only_by_links(marks, order), is_joined(order, at)
-  claim any mark in marks { mark.is_linked }
+  claim marks.get(at - 1)?.is_linked == true
 }
