@@ -25,9 +25,14 @@ Options is cli.Cli {
 
 type Output = picture(page.Format) | reading
 
-// The marks are derived for the reading too, so that it's refused whenever the picture would be.
 fn render(input: [u8], output: Output) -> Text {
-  // Nothing is drawn unless all the sentences could be marked, and they keep the editor's order.
+  // The same files are refused for the reading as for the picture.
+  claim succeeds
+    == (source.parse(input) returns given
+      and every entry in given.entries { marking.derive(entry.sentence, given.symbols) returns _ })
+
+  // Nothing is drawn or written unless all the sentences could be marked, and they keep their
+  // order.
   claim before page.draw(_, drawn, supplied, _) {
     any source.parse(bytes) returned given {
       bytes == input

@@ -5,12 +5,20 @@ import ./sentence { Character, Sentence }
 // A punctuation mark, and how many of the sentence's characters are above it.
 pub data Punctuation { text: Text, above: Size }
 
-// Lists the marks from the top.
+// All the punctuation, as it comes in the text.
+pub spec fn in_text(characters: [Character]) -> [Text] {
+  characters.flat_map(character => character.before + character.after)
+}
+
 pub fn list(characters: [Character]) -> List<Punctuation> {
+  claim result.map(mark => mark.text) == in_text(characters)
+
   var marks = List<Punctuation>()
   for at, character in characters {
-    for text in character.before { marks.push(Punctuation { text, above: at }) }
-    for text in character.after { marks.push(Punctuation { text, above: at + 1 }) }
+    invariant marks.map(mark => mark.text) == in_text(characters[..at])
+
+    marks.append(character.before.map(text => Punctuation { text, above: at }))
+    marks.append(character.after.map(text => Punctuation { text, above: at + 1 }))
   }
 
   marks
@@ -18,6 +26,8 @@ pub fn list(characters: [Character]) -> List<Punctuation> {
 
 // Returns, for each of the marks, how many readings come before it.
 pub fn place(marks: [Punctuation], sentence: Sentence) -> List<Size> {
+  claim result.size == marks.size and every step in result { step <= sentence.readings.size }
+
   var steps = before_lower_readings(marks, sentence.readings)
   for index, end in pair_ends(marks, sentence) {
     if end is some(step) { steps[index] = min(steps[index], step) }

@@ -23,7 +23,7 @@ pub type Sentence {
   pub readonly silent: List<Size>,
 }
   claim accounts_for(@characters.size, @order, @silent)
-  claim have_no_kana(@characters, @silent)
+  claim names_each(@characters, @readings, @silent)
   claim with_first_readings(@characters, @order) == @readings
 
 // Each of these holds the position that's at fault.

@@ -9,22 +9,59 @@ pub fn write_all(sentences: [Marked]) -> Text {
   sentences.map(marked => write(marked.sentence) + "\n").join("")
 }
 
-fn write(sentence: Sentence) -> Text {
+data Piece { text: Text, is_punctuation: Bool }
+
+fn write(sentence: Sentence) -> Text { arrange(sentence).map(piece => piece.text).join("") }
+
+spec fn texts_of(pieces: [Piece], is_punctuation: Bool) -> [Text] {
+  pieces.filter(piece => piece.is_punctuation == is_punctuation).map(piece => piece.text)
+}
+
+fn arrange(sentence: Sentence) -> List<Piece> {
+  // No reading or punctuation mark is dropped, repeated or out of its order.
+  claim texts_of(result, is_punctuation: false) == spell_readings(sentence)
+  claim texts_of(result, is_punctuation: true) == punctuation.in_text(sentence.characters)
+
   marks = punctuation.list(sentence.characters)
   steps = punctuation.place(marks, sentence)
   words = spell_readings(sentence)
-  var line = "", written = 0
-  for index, mark in marks {
-    line.add(words[written..steps[index]].join("") + mark.text)
-    written = steps[index]
+  var pieces = List<Piece>(), step = 0, mark = 0
+  while step < words.size or mark < marks.size {
+    invariant 0 <= step <= words.size and texts_of(pieces, false) == words[..step]
+    invariant 0 <= mark <= marks.size
+      and texts_of(pieces, true) == marks[..mark].map(each => each.text)
+
+    if mark < marks.size and steps[mark] <= step {
+      pieces.push(Piece { text: marks[mark].text, is_punctuation: true })
+      mark += 1
+    } else {
+      pieces.push(Piece { text: words[step], is_punctuation: false })
+      step += 1
+    }
   }
 
-  line + words[written..].join("")
+  pieces
 }
 
 fn spell_readings(sentence: Sentence) -> List<Text> {
+  claim result.size == sentence.readings.size
+  claim every step, at in sentence.readings {
+    result[step] == spell(sentence.characters[at], is_second: sentence.readings[..step].has(at))
+  }
+
   var words = List<Text>(), is_begun = List.filled(sentence.characters.size, false)
-  for at in sentence.readings {
+  for step, at in sentence.readings {
+    invariant every other, has_begun in is_begun {
+      has_begun == sentence.readings[..step].has(other)
+    }
+
+    invariant words.size == step and every done in 0..step {
+      words[done] == spell(
+        sentence.characters[sentence.readings[done]],
+        sentence.readings[..done].has(sentence.readings[done]),
+      )
+    }
+
     words.push(spell(sentence.characters[at], is_second: is_begun[at]))
     is_begun[at] = true
   }
