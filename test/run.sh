@@ -78,3 +78,12 @@ expect_text err 'no such file or folder'
 
 expect_exit 0 "$PROGRAM" --help
 expect_text out usage
+
+# A file without kana gives the picture that it did before there were kana. The checksum is from
+# that version of the program.
+for edition in beginner marks; do
+  for height in 1 3 10; do
+    "$PROGRAM" "$(dirname "$0")/../examples/sayings.txt" --edition $edition --height $height
+  done
+done | cksum > out
+expect_text out '759736910 94930'
