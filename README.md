@@ -3,16 +3,18 @@
 Turns the Japanese reading order of classical Chinese into return marks (レ, 一二, 上下 …), and draws
 the text as SVG, in vertical columns from right to left. The **beginner** edition also numbers the
 characters, grays the silent ones and draws an arrow for each return. The **marks** edition has only
-the marks. To see either, you need a Japanese font.
+the marks. Both print any kana that you give. To see either, you need a Japanese font. `--reading`
+writes the Japanese reading (書き下し文) out as text instead.
 
     stet build
     tmp/main examples/sayings.txt -o tmp/beginner.svg
     tmp/main examples/sayings.txt --edition marks --height 8 -o tmp/marks.svg
+    tmp/main examples/kana.txt --reading
     printf 'text: 読書\norder: 2 1\n' | tmp/main
 
 `--height` is the most characters in a column, 10 by default. The exit code is 1 for a mistake in
 the input or an order that the marks can't express, 2 for a bad option, an unreadable file or an
-output that's the input, and 3 if the picture can't be written.
+output that's the input, and 3 if the output can't be written.
 
 ## The input
 
@@ -26,6 +28,7 @@ output that's the input, and 3 if the picture can't be written.
     text: 学而時習之。
     order: 1 3 5 4
     silent: 2
+    kana: 学=(まな)ビテ 時=ニ 習=フ 之=(これ)ヲ
 
     text: 吾日三省吾身。
     order: 1 日 5 身 三 省
@@ -35,50 +38,105 @@ output that's the input, and 3 if the picture can't be written.
 | `text` | A sentence, which starts a new column. Punctuation is printed but not counted. |
 | `order` | The characters **in the order that they're read**. Name each by its position in the text, from 1, or by itself if the text has it only once. |
 | `silent` | The characters that aren't read, named in the same way. Each character has to be in `order` or here. |
+| `kana` | Furigana, okurigana and second readings, as below. |
 | `reversal` | The symbol for reading two neighbors the other way round. The default is レ. |
 | `level` | The symbols for longer returns, with a line for each level of nesting, innermost first. Those in parentheses are only used when needed, the earliest first. The default is 一 to 十, 上 (中) 下, 甲 to 癸, and 天 地 人. |
 | `link` | The stroke that joins a compound word, such as 三省, so that a return can lead to it. There's no default. |
 | `title` | A heading, on the right of the page. |
 
-An order is refused, with its line and the characters at fault, if two of its returns would cross,
-if the series are too few or too short for it, or if it needs a link and there's none.
+An order that the marks can express always gets a picture. A series is never reused, an enclosing
+return takes a later one, and a link never passes over a silent character. Other marks would mislead
+a pupil, so they don't count. That leaves four grounds for refusing an order, which is reported with
+its line and the characters at fault:
+- Two of its returns would cross, as they would if a word had a silent character inside it.
+- It would link a character that's read twice.
+- It needs a link, and there's no `link:`.
+- The series are too few or too short for it.
+
+## Kana
+
+A sentence may have one `kana:` line, with spaces between its items. An item names a character as
+`order:` does, and then has `=` and one or more of these parts, in this order:
+
+| Part | As in | Where it's printed |
+|-|-|-|
+| Furigana, in parentheses or square brackets | `学=(まな)` `不=[ず]` | On the character's right |
+| Okurigana | `時=ニ` `学=(まな)ビテ` | Below the furigana, at the lower right |
+| `/` and a second reading | `未=(いま)ダ/ず` | On its left |
+
+Kana are ぁ to ゖ, ァ to ヶ, and ー, and are printed as they're typed. Any of `=()[]/` may be
+full-width. A character has at most one item, and a silent one has none. Long kana push the next
+character down, so `--height` doesn't limit how tall the picture is.
+
+A character with a second reading is named twice in `order:`, as in `order: 未 生 知 未` for 未知生. Its
+first reading comes on the way down: all that's read earlier is above it, and the next thing is
+below it. Only the second reading has marks and arrows, and the beginner's edition numbers both.
+
+## The written-out reading
+
+`--reading` gives a line for each sentence, without the title. It refuses just the files that the
+picture does, and `--edition` and `--height` make no difference to it.
+
+- Each reading is the character and its okurigana. Furigana in square brackets replace the
+  character, and those in parentheses are left out. A second reading is just its kana.
+- Katakana from `kana:` become hiragana. Silent characters are left out.
+- Punctuation keeps its own order. Each mark comes just before the first reading of any character
+  below it, or else at the end.
+- A closing bracket comes straight after the last reading inside its pair, if that's sooner, along
+  with any punctuation that's still due before it. It pairs with the nearest unpaired opening one.
+
+One limit is that okurigana always stay with their character, even inside a bracket. So 読『論語』 is
+written 『論語を』読む, and can't be made 『論語』を読む.
 
 ## What's proved and what's tested
 
 The proofs start from the sentences and symbols that were read from the file, and stop where the
 drawing begins. "Following the marks" means `follow` in src/marks.stet, a reader who is told which
-characters are silent. That it reads as a person would is only tested.
+characters are silent, and `with_first_readings` in src/sentence.stet, who adds each first reading
+on the way down. That they read as a person would is only tested.
 
 Proved, for sentences of any length:
-- A sentence is accepted exactly when each of its characters is read once or declared silent.
-- Following the derived marks gives exactly the supplied order. Deriving them always ends, and never
+- A sentence is accepted exactly when each of its characters is read once, is read twice with a
+  second reading, or is declared silent and has no kana, and each first reading is on the way down.
+- Following the derived marks gives exactly the supplied order, with both readings of a character
+  that has two. No such character is in a linked word. Deriving the marks always ends, and never
   panics. The program still follows them on every run, but that check can't fail.
 - A long return has one series at both ends, and any numeral between them is from an earlier series.
   Each run takes the first series that comes after those it encloses and has enough symbols. It
   takes them from the first, passing over only optional ones that it can do without. Every mark is
   one that there's a symbol for.
-- An order is only refused as crossing if no marks at all would give it, and for a link if none
-  would without one. It's only refused for want of a series if there's no way to choose one for each
-  run, with runs and enclosing as NOTES.md defines them. A refusal for a crossing or a link holds
-  the characters that are at fault. The messages, and the run that's blamed for a series, are only
+- An order is only refused as crossing if no marks at all would give it, for a link if none would
+  without one, and for linking a character that's read twice if none would without that. It's only
+  refused for want of a series if there's no way to choose one for each run, with runs and enclosing
+  as NOTES.md defines them. Any other order is accepted. The first three refusals hold the
+  characters that are at fault. The messages, and the run that's blamed for a series, are only
   tested.
 - The returns that become arrows are just those that the order makes, and the marks lead along each.
   In the lanes that they're given, no two share a point, even on the way out from the text and back.
   That's on a grid of lanes and half characters, in one unbroken column.
 - A sentence is divided into columns that hold each character once and in order, and none is too
   tall. Where they break is only tested.
-- The page is handed every sentence, in the editor's order. After a mistake or a refusal, no picture
-  is printed or saved. That what's printed or saved is that page is only tested.
+- The pieces of a written-out line are each reading of the supplied order and each punctuation mark,
+  once each and in their own order. Where the punctuation falls among the readings, how a reading is
+  spelled, and joining the pieces into lines are only tested.
+- The page or the reading is handed every sentence, in the editor's order, and the same files are
+  refused for both. After a mistake or a refusal, nothing is printed or saved. That what's printed
+  or saved is that page or reading is only tested.
 
 Only tested:
-- Reading the file, including that no symbol is invisible or has two meanings, and keeping the
-  picture off the input. test/symbols.py tries Unicode's other forms of each character as symbols,
-  and its lines and dashes as the link.
+- Reading the file, including its kana, that no symbol is invisible or has two meanings, and keeping
+  the output off the input. test/symbols.py tries Unicode's other forms of each character as
+  symbols, and its lines and dashes as the link.
 - Marks match those of well-known textbook sentences. For every order of up to seven characters,
   with any of them silent, a separate model agrees on which can be marked and how the marks read.
+  So it does for up to six characters, with any of them read twice.
+- A separate model agrees on where the punctuation comes in the written-out reading, for every short
+  mix of characters, stops and brackets under three patterns of returns, and for random long ones.
+- The picture of examples/sayings.txt, which has no kana, is byte for byte what it was before kana.
 - All the drawing, from looking up each mark's symbol on. test/read_back.py reads the built
   program's SVG, for random pages of up to four sentences and for one sentence of 50,000 characters.
-  The title, sentences, characters and punctuation are in order. The printed marks, numbers and
-  arrows give the supplied reading, and just the silent characters are gray. Nothing overlaps,
+  The title, sentences, characters and punctuation are in order, and each kana is there once, beside
+  its own character. The printed marks, kana, numbers and arrows give the supplied reading, which is
+  the one that `--reading` writes, and just the silent characters are gray. Nothing overlaps,
   reaches another column or leaves the page, going by the squares that a Japanese font's glyphs
   fill. No test uses a real font.
