@@ -56,7 +56,8 @@
   variation selector straight after a character or a symbol that isn't punctuation.
 - Punctuation is whatever Unicode classes as such. So the ditto mark 〃 has no place in the order,
   while 々, ～ and ─ are characters, which have to be read or silent.
-- In `order:`, `silent:` and `kana:`, a number is always a position, even if the text has that digit.
+- In `order:`, `silent:` and `kana:`, a number is always a position, even if the text has that
+  digit.
 - A comment is a whole line. A # further on is part of the value.
 - The first mistake ends the run, and nothing is written, even for the other sentences. The
   output is never written to the input file, whether the two are named or redirected. That can't

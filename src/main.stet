@@ -55,7 +55,10 @@ fn render(input: [u8], output: Output) -> Text {
 
   parsed = source.parse(input)
   var sentences = List<Marked>()
-  for entry in parsed.entries {
+  for done, entry in parsed.entries {
+    invariant sentences.size == done
+      and every i, marked in sentences { marked.sentence == parsed.entries[i].sentence }
+
     marked = marking.derive(entry.sentence, parsed.symbols) catch refusal {
       reason = refusal.explain(entry.sentence.characters)
       fail Problem { line: entry.line, message: "the marks can't express this order: {reason}" }
