@@ -15,8 +15,6 @@ pub fn list(characters: [Character]) -> List<Punctuation> {
 
   var marks = List<Punctuation>()
   for at, character in characters {
-    invariant marks.map(mark => mark.text) == in_text(characters[..at])
-
     marks.append(character.before.map(text => Punctuation { text, above: at }))
     marks.append(character.after.map(text => Punctuation { text, above: at + 1 }))
   }

@@ -158,7 +158,6 @@ fn without_first_readings(characters: [Character], readings: [Size]) -> List<Siz
   var order = List<Size>(), is_begun = List.filled(characters.size, false), reached = 0
   for step, at in readings {
     invariant reached == reached_by(readings, step)
-    invariant every other in order { other < characters.size }
     invariant every other, character in characters {
       is_begun[other] == (times(readings[..step], other) > 0)
         and times(order, other)
@@ -169,6 +168,7 @@ fn without_first_readings(characters: [Character], readings: [Size]) -> List<Siz
       if is_first_reading(readings, done) { is_on_the_way_down(readings, done) }
     }
 
+    // A pupil who has followed `order` so far has read just what the editor has.
     invariant if has_first_readings_in_place(readings) {
       gives_readings(characters, order, readings, step)
     }

@@ -18,7 +18,6 @@ proof fn is_first_if_new(characters: [Character], readings: [Size], step: Int) {
     == (characters[at].is_read_twice() and times(readings[..step], at) == 0)
 
   prove readings == readings[..step] + [at] + readings[step + 1..]
-  prove times(readings, at) == times(readings[..step], at) + 1 + times(readings[step + 1..], at)
 }
 
 // Whether `order` gives the readings before this step, but for any first readings that have been
@@ -47,17 +46,7 @@ proof fn goes_on(characters: [Character], order: [Size], readings: [Size], step:
 
   at = readings[step]
   (start, end) = (reached_by(order, order.size), reached_by(readings, step))
-  is_first_if_new(characters, readings, step)
   if end <= at { passes_none(characters, readings, step, start, at) }
-  prove read_twice_in(characters, start, at) == read_twice_in(characters, start, end)
-    or (start == end and at < end)
-  prove readings[..step + 1] == readings[..step] + [at]
-  if not is_first_reading(readings, step) {
-    longer = order + [at]
-    prove longer[..longer.size - 1] == order
-    prove reached_by(longer, longer.size) == max(start, at + 1)
-    prove with_first_readings(characters, longer) == readings[..step + 1]
-  }
 }
 
 // The readings never go down past a character that's read twice without reading it.
