@@ -1,9 +1,11 @@
 # Notes
 
 ## Open questions
-- **Should a closing bracket ever wait?** The rule for the written-out reading only brings one
-  sooner. So where a character below a pair is read before those inside it, the pair closes early:
-  「読」書, read as 書 読, is written 「」書読. The program follows the rule as it's given.
+- **Should `--no-kana` leave second readings off too?** It keeps them, in both editions, because of
+  rules 1 and 7. Among the marks and kana, only a second reading says that a character is read
+  twice. Without its ず, 未知生 has just the marks of the order 生 知 未, so a pupil who follows them
+  loses the first reading. The cost is that the sheet gives that part of the answer away. Leaving
+  them off needs an exception to those rules, or some other sign, such as an empty box.
 
 ## Rules that must always hold
 1. A reader who follows the marks and the kana reads the characters in exactly the order that I
@@ -24,8 +26,12 @@
 7. The written-out reading is what a pupil gets by following the printed marks and kana: my order
    exactly, with nothing dropped or repeated, and all my punctuation in order.
 8. `--reading` refuses just the files that the picture does.
-9. Every kana is printed once, beside its own character, overlapping nothing.
+9. Every kana is printed once, beside its own character, overlapping nothing, except for those that
+   `--no-kana` leaves off.
 10. A file without kana gives exactly the picture that it did before there were kana.
+11. Without `--no-kana`, every picture is exactly as it was before there was that option.
+12. The exercise sheet has the same marks as the full lesson, and its columns break in the same
+    places.
 
 ## Other rules
 - A reversal only joins two neighbors, and always does. A return over a silent character, or from a
@@ -46,7 +52,9 @@
 - Arrows and numbers make room for kana all through a sentence, so that they stay in line.
 - A `kana:` line may have no items. Half-width kana, ゝ and a separate voicing mark aren't kana.
 - In the written-out reading, brackets are whatever Unicode classes as opening or closing, which
-  includes “ and ” but not ". A pair with nothing read inside it is like any other punctuation.
+  includes “ and ” but not ". A pair with nothing read inside it is like any other punctuation,
+  and so is a bracket with no partner. Both readings of a character count as inside its pair, so
+  「未」来 is written 「未だ来ず」.
 - The marks edition doesn't show which characters are silent, as textbooks don't.
 - Arrows show returns only. One that's split between columns has the number of the character that it
   leads to at each break, or its second number if it has two.
