@@ -84,9 +84,16 @@ picture does, and `--edition` and `--height` make no difference to it.
   below it, or else at the end.
 - A closing bracket comes straight after the last reading inside its pair, if that's sooner, along
   with any punctuation that's still due before it. It pairs with the nearest unpaired opening one.
+- Brackets wait. A pair with anything read inside it opens no sooner than just before the first such
+  reading, and closes no sooner than straight after the last. So 「読」書, read as 書 読, is written
+  書「読」. Any punctuation that follows a waiting bracket waits with it, even a closing bracket that
+  would have come sooner.
 
-One limit is that okurigana always stay with their character, even inside a bracket. So 読『論語』 is
-written 『論語を』読む, and can't be made 『論語』を読む.
+There are two limits:
+- Okurigana always stay with their character, even inside a bracket. So 読『論語』 is written
+  『論語を』読む, and can't be made 『論語』を読む.
+- Two pairs that are read in reverse order can leave the second one empty, since punctuation keeps
+  its order. So 「学」於『師』。 is written 師に「学ぶ」『』。
 
 ## What's proved and what's tested
 
@@ -132,6 +139,7 @@ Only tested:
   So it does for up to six characters, with any of them read twice.
 - A separate model agrees on where the punctuation comes in the written-out reading, for every short
   mix of characters, stops and brackets under three patterns of returns, and for random long ones.
+  In every order of five characters, a lone pair of brackets holds all of its own that are read.
 - The picture of examples/sayings.txt, which has no kana, is byte for byte what it was before kana.
 - All the drawing, from looking up each mark's symbol on. test/read_back.py reads the built
   program's SVG, for random pages of up to four sentences and for one sentence of 50,000 characters.

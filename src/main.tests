@@ -157,6 +157,30 @@ test "--reading writes out both readings of a character" with scenarios {
   })
 }
 
+test "--reading has brackets wait for what's read inside them" with scenarios {
+  with_tool(() => {
+    input = """
+      text: 「読」書
+      order: 2 1
+      text: 「吾不知」其人。
+      order: 吾 其 人 知 不
+      kana: 不=[ず] 知=ラ 其=ノ 人=ヲ
+      text: 曰、「『好』学、不倦。」
+      order: 曰 学 好 倦 不
+      kana: 曰=ハク 好=ミ 学=ヲ 不=[ず] 倦=マ
+
+      """
+
+    expect run_command("--reading", input: input) == CommandResult {
+      stdout: "書「読」\n「吾其の人を知らず」。\n曰はく、「学を『好み』、倦まず。」\n",
+    }
+
+    reversed = "text: 「学」於『師』。\norder: 師 学\nsilent: 於\nkana: 学=ブ 師=ニ\n"
+    expect run_command("--reading", input: reversed)
+      == CommandResult { stdout: "師に「学ぶ」『』。\n" }
+  })
+}
+
 test "--edition and --height don't change the reading" with scenarios {
   with_tool(() => {
     input = """

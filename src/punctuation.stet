@@ -26,13 +26,22 @@ pub fn list(characters: [Character]) -> List<Punctuation> {
 pub fn place(marks: [Punctuation], sentence: Sentence) -> List<Size> {
   claim result.size == marks.size and every step in result { step <= sentence.readings.size }
 
+  paired = pairs(marks, sentence)
   var steps = before_lower_readings(marks, sentence.readings)
-  for index, end in pair_ends(marks, sentence) {
-    if end is some(step) { steps[index] = min(steps[index], step) }
+  for pair in paired {
+    steps[pair.closing] = min(steps[pair.closing], pair.inside.end)
   }
 
   // A bracket that comes sooner takes along whatever is still due before it.
   for index in reverse 1..steps.size { steps[index - 1] = min(steps[index - 1], steps[index]) }
+
+  for pair in paired {
+    steps[pair.opening] = max(steps[pair.opening], pair.inside.start)
+    steps[pair.closing] = max(steps[pair.closing], pair.inside.end)
+  }
+
+  // A bracket that waits holds back all that follows it, even a bracket that came sooner.
+  for index in 1..steps.size { steps[index] = max(steps[index], steps[index - 1]) }
   steps
 }
 
@@ -47,28 +56,42 @@ fn before_lower_readings(marks: [Punctuation], readings: [Size]) -> List<Size> {
   steps
 }
 
-// For each mark that closes a pair with something read inside, the step after the last such
-// reading.
-fn pair_ends(marks: [Punctuation], sentence: Sentence) -> List<Size?> {
-  var ends = List<Size?>.filled(marks.size, none)
-  var finished = List.filled(sentence.characters.size, Size(0))  // It stays 0 if it's silent.
-  for step, at in sentence.readings { finished[at] = step + 1 }
+// The step of the first of some readings, and the step after the last.
+data Span { start: Size, end: Size }
 
-  // For each pair that's still open, when all that has been passed inside it is finished.
-  var open = List<Size>(), passed = 0
+fn join(a: Span?, b: Span?) -> Span? {
+  some(first) = a else return b
+  some(second) = b else return a
+  Span { start: min(first.start, second.start), end: max(first.end, second.end) }
+}
+
+// Two brackets, by their indexes among the marks, and when the characters between them are read.
+data Pair { opening: Size, closing: Size, inside: Span }
+
+// A pair that isn't closed yet. `inside` covers what has been passed in it so far.
+data OpenPair { opening: Size, inside: Span? = none }
+
+// Leaves out the pairs that have nothing read inside.
+fn pairs(marks: [Punctuation], sentence: Sentence) -> List<Pair> {
+  var spans = List<Span?>.filled(sentence.characters.size, none)  // It stays none if it's silent.
+  for step, at in sentence.readings {
+    spans[at] = join(spans[at], Span { start: step, end: step + 1 })
+  }
+
+  var paired = List<Pair>(), open = List<OpenPair>(), passed = 0
   for index, mark in marks {
-    if edit open.last() is some(inside) {
-      for at in passed..mark.above { inside = max(inside, finished[at]) }
+    if edit open.last() is some(pair) {
+      for at in passed..mark.above { pair.inside = join(pair.inside, spans[at]) }
     }
 
     passed = mark.above
     if is_opening(mark.text) {
-      open.push(0)
-    } else if is_closing(mark.text) and open.pop() is some(inside) and inside > 0 {
-      ends[index] = inside
-      if edit open.last() is some(outer) { outer = max(outer, inside) }
+      open.push(OpenPair { opening: index })
+    } else if is_closing(mark.text) and open.pop() is some(pair) and pair.inside is some(inside) {
+      paired.push(Pair { opening: pair.opening, closing: index, inside })
+      if edit open.last() is some(outer) { outer.inside = join(outer.inside, inside) }
     }
   }
 
-  ends
+  paired
 }

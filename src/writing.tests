@@ -1,4 +1,5 @@
 import ./characters
+import ./samples { each_sentence }
 import ./source
 
 fn written(text: Str, order: Str, more: Str = "") -> Text {
@@ -33,7 +34,45 @@ test "a closing bracket comes straight after the last reading in its pair, if th
   expect written("読“論語”。", "2 3 1") == "“論語”読。"
   expect written("曰「読『書』。」", "3 2 1") == "「『書』読。」曰"
   expect written("曰「未来。」", "2 3 2 1", "kana: 未=ダ/ず") == "「未だ来ず。」曰"
-  expect written("「読」書", "2 1") == "「」書読"
+}
+
+test "a pair waits for the first reading inside it to open, and for the last to close" {
+  expect written("「読」書", "2 1") == "書「読」"
+  expect written("「不知」人", "3 2 1") == "人「知不」"
+  expect written("「吾不」知", "1 3 2") == "「吾知不」"
+  expect written("「『読』」書", "2 1") == "書「『読』」"
+  expect written("三「省」吾身", "3 4 1 2") == "吾身三「省」"
+  expect written("「未」来", "1 2 1", "kana: 未=ダ/ず") == "「未だ来ず」"
+}
+
+test "punctuation after a waiting bracket waits with it, and that before it doesn't" {
+  expect written("曰、「読」、書", "1 3 2") == "曰、書「読」、"
+  expect written("「不、読」書", "3 2 1") == "書「、読不」"
+  expect written("「読」『書』。", "2 1") == "書「読」『』。"
+}
+
+test "a bracket doesn't wait if it has no partner, or nothing is read in its pair" {
+  expect written("「読、書", "2 1") == "「、書読"
+  expect written("読」書", "2 1") == "」書読"
+  expect written("読「於」書", "3 1", "silent: 於") == "「」書読"
+}
+
+// This tries every order, whether or not it can be marked, with the brackets in every place.
+test "a lone pair starts and ends with its own characters, and none of them is left outside" {
+  glyphs = ["a", "b", "c", "d", "e"]
+  each_sentence(glyphs.size, plain => {
+    for end in 1..=glyphs.size {
+      for start in 0..end {
+        own = glyphs[start..end].join("")
+        text = "{glyphs[..start].join("")}({own}){glyphs[end..].join("")}"
+        line = write(Sentence(characters.split(text), plain.readings, plain.silent))
+        (before, some(rest)) = line.cut('(') else panic("it has an opening bracket")
+        (inside, some(after)) = rest.cut(')') else panic("it has a closing bracket")
+        expect not (before + after).bytes.any(glyph => own.has(glyph))
+        expect inside.is_empty() or (own.has(inside[0]) and own.has(inside[inside.size - 1]))
+      }
+    }
+  })
 }
 
 test "a closing bracket pairs with the nearest opening one that's unpaired, if any" {
@@ -42,7 +81,7 @@ test "a closing bracket pairs with the nearest opening one that's unpaired, if a
   expect written("読書「也」", "2 1", "silent: 也") == "書読「」"
 }
 
-// The rest is a model, from the ticket's words.
+// The rest is a model, from the tickets' words.
 
 table Token   | text: Str {
   plain       | "字"
@@ -65,20 +104,34 @@ fn model(tokens: [Token], order: [Size], spelled: [Text]) -> Text {
     if token is :close | :close_quote and unpaired.pop() is some(start) { opened_at[at] = start }
   }
 
-  var line = ""
+  // A mark is due once it would have been written if no bracket ever waited.
+  var line = "", due_above = 0
   for step, at in order {
-    while waiting.first() is some(mark) and mark < at { line.add(tokens[waiting.remove(0)].text) }
+    due_above = max(due_above, at)
+    while waiting.first() is some(mark)
+        and mark < due_above
+        and not has_to_wait(mark, opened_at, order, step) {
+      line.add(tokens[waiting.remove(0)].text)
+    }
+
     line.add(spelled[step])
     for end, start in opened_at {
       if start < at < end and not order[step + 1..].any(later => start < later < end) {
-        while waiting.first() is some(mark) and mark <= end {
-          line.add(tokens[waiting.remove(0)].text)
-        }
+        due_above = max(due_above, end + 1)
       }
     }
   }
 
   line + waiting.map(mark => tokens[mark].text).join("")
+}
+
+// Whether the mark is a bracket that can't yet be written, just before the reading at this step.
+fn has_to_wait(mark: Size, opened_at: Map<Size, Size>, order: [Size], step: Size) -> Bool {
+  opened_at.any((end, start) => {
+    has_more = order[step..].any(at => start < at < end)
+    has_begun = order[..step + 1].any(at => start < at < end)
+    has_more and (mark == end or (mark == start and not has_begun))
+  })
 }
 
 // After each plain character, the reader goes back to as many skipped ones as `returns` says.
