@@ -3,12 +3,14 @@
 Turns the Japanese reading order of classical Chinese into return marks (レ, 一二, 上下 …), and draws
 the text as SVG, in vertical columns from right to left. The **beginner** edition also numbers the
 characters, grays the silent ones and draws an arrow for each return. The **marks** edition has only
-the marks. Both print any kana that you give. To see either, you need a Japanese font. `--reading`
-writes the Japanese reading (書き下し文) out as text instead.
+the marks. Both print any kana that you give, unless `--no-kana` makes the page an exercise sheet. To
+see either, you need a Japanese font. `--reading` writes the Japanese reading (書き下し文) out as text
+instead.
 
     stet build
     tmp/main examples/sayings.txt -o tmp/beginner.svg
     tmp/main examples/sayings.txt --edition marks --height 8 -o tmp/marks.svg
+    tmp/main examples/kana.txt --no-kana -o tmp/exercise.svg
     tmp/main examples/kana.txt --reading
     printf 'text: 読書\norder: 2 1\n' | tmp/main
 
@@ -72,10 +74,20 @@ A character with a second reading is named twice in `order:`, as in `order: 未 
 first reading comes on the way down: all that's read earlier is above it, and the next thing is
 below it. Only the second reading has marks and arrows, and the beginner's edition numbers both.
 
+## An exercise sheet
+
+`--no-kana` leaves the furigana and okurigana off the picture, in either edition, for pupils to
+supply. The picture closes up, so no room is kept for them. It has the same marks as the full
+lesson, and its columns break in the same places. The `kana:` lines are still checked, and
+`--reading` gives the answer key.
+
+Second readings are still printed, such as the ず of `未=(いま)ダ/ず`. No mark says that a character is
+read twice, so without them the marks would lead a pupil to the wrong order.
+
 ## The written-out reading
 
 `--reading` gives a line for each sentence, without the title. It refuses just the files that the
-picture does, and `--edition` and `--height` make no difference to it.
+picture does, and `--edition`, `--height` and `--no-kana` make no difference to it.
 
 - Each reading is the character and its okurigana. Furigana in square brackets replace the
   character, and those in parentheses are left out. A second reading is just its kana.

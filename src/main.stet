@@ -1,4 +1,4 @@
-// kaeriten [FILE] [--edition beginner|marks] [--height N] [--reading] [-o FILE]
+// kaeriten [FILE] [--edition beginner|marks] [--height N] [--no-kana] [--reading] [-o FILE]
 import cli
 import io
 import system
@@ -12,11 +12,12 @@ import ./writing
 
 // Draws classical Chinese in vertical columns as SVG, with return marks for its Japanese reading.
 data Options {
-  file: cli.FileOrDash?,         // the sentences and their reading orders, or else standard input
+  file: cli.FileOrDash?,  // the sentences and their reading orders, or else standard input
   edition: Edition = :beginner,  // a beginner's has numbers and guide arrows as well as marks
-  height: Height = 10,           // the most characters in a column
-  reading: Bool,                 // write the Japanese reading out as text, in place of the picture
-  out: cli.FileOrDash?,          // where to save the output, or else standard output
+  height: Height = 10,  // the most characters in a column
+  no_kana: Bool,  // leave the kana off the picture for an exercise, except for second readings
+  reading: Bool,  // write the Japanese reading out as text, in place of the picture
+  out: cli.FileOrDash?,  // where to save the output, or else standard output
 }
 
 Options is cli.Cli {
@@ -110,7 +111,12 @@ fn main() -> u8 {
   out = options.out?.path()
   input = read_input(options.file?.path()) catch e { return report(2, "{e}") }
   is_same = input.is_at(out) catch e { return report(3, "{e}") }
-  format = page.Format { edition: options.edition, height: options.height }
+  format = page.Format {
+    edition: options.edition,
+    height: options.height,
+    is_exercise: options.no_kana,
+  }
+
   output = if options.reading { Output.reading } else { Output.picture(format) }
   if is_same {
     what = if options.reading { "reading" } else { "picture" }

@@ -89,6 +89,7 @@ test "each other failure has its exit code" with scenarios {
     expect run_command("in --height 0").exit_code == 2
     expect run_command("in -o no/such.svg").exit_code == 3
     expect run_command("--help").stdout.contains("usage")
+    expect run_command("--help").stdout.contains("--no-kana")
   })
 }
 
@@ -98,7 +99,8 @@ test "whatever fails, a saved picture is the old one or the new one" with scenar
 
 // Changes one byte of a valid input, or truncates the input there.
 test "damaged input doesn't hang or crash the program" (position: u16, new_byte: u8?) {
-  output = each(Output.picture(page.Format { edition: :beginner, height: 3 }), Output.reading)
+  format = page.Format { edition: :beginner, height: 3, is_exercise: each(false, true) }
+  output = each(Output.picture(format), Output.reading)
   var input = copy each(lesson, lesson + with_kana).bytes
   index = Int(position) % input.size
   if new_byte is some(byte) { input[index] = byte } else { input.truncate(index) }
@@ -230,7 +232,7 @@ test "a saved picture has the marks, numbers and kana of a character that's read
 
 test "a mistake gives no output, and is the same for the picture and the reading" with scenarios {
   with_tool(() => {
-    options = each("", "--reading", "--reading -o old.svg")
+    options = each("", "--no-kana", "--reading", "--reading -o old.svg")
     for (input, line, named) in [
       ("text: 学而時習之。\norder: 1 3 5 4\nsilent: 2\nkana: 学=ビ 而=テ\n", 4, "而 (2) is silent"),
       (
@@ -255,5 +257,91 @@ test "a mistake gives no output, and is the same for the picture and the reading
       expect done.stderr.starts_with("kaeriten: line {line}: ") and done.stderr.contains(named)
       expect read_file("old.svg") == "old"
     }
+  })
+}
+
+test "--no-kana leaves the kana off the marks edition" with scenarios {
+  with_tool(() => {
+    input = "text: 読書。\norder: 2 1\nkana: 読=(よ)ム 書=(しょ)ヲ\n"
+    picture = """
+      <svg xmlns="http://www.w3.org/2000/svg" xml:lang="ja" width="136" height="236" viewBox="0 0 136 236" font-family="&#39;Noto Serif CJK JP&#39;, &#39;Noto Serif JP&#39;, &#39;Hiragino Mincho ProN&#39;, &#39;Yu Mincho&#39;, serif" text-anchor="middle">
+      <title>Classical Chinese with return marks</title>
+      <rect width="136" height="236" fill="#fffdf7"/>
+      <g class="column" transform="translate(68 48)">
+      <text class="character" x="0" y="35" font-size="40" fill="#1c1917">読</text>
+      <text class="mark" x="-15" y="53" font-size="15" fill="#1c1917">レ</text>
+      <text class="character" x="0" y="105" font-size="40" fill="#1c1917">書</text>
+      <g transform="translate(24 -24)"><text class="punctuation" x="0" y="145" font-size="40" fill="#1c1917">。</text></g>
+      </g>
+      </svg>
+
+      """
+
+    expect run_command("--no-kana --edition marks", input: input)
+      == CommandResult { stdout: picture }
+  })
+}
+
+test "--no-kana keeps no room for long kana, and the arrows move back in" with scenarios {
+  with_tool(() => {
+    input = "text: 学於師。\norder: 師 学\nsilent: 於\nkana: 学=(まな)バザルベカラズ 師=ニ\n"
+    picture = """
+      <svg xmlns="http://www.w3.org/2000/svg" xml:lang="ja" width="314" height="236" viewBox="0 0 314 236" font-family="&#39;Noto Serif CJK JP&#39;, &#39;Noto Serif JP&#39;, &#39;Hiragino Mincho ProN&#39;, &#39;Yu Mincho&#39;, serif" text-anchor="middle">
+      <title>Classical Chinese with return marks</title>
+      <rect width="314" height="236" fill="#fffdf7"/>
+      <g class="column" transform="translate(218 48)">
+      <text class="character" x="0" y="35" font-size="40" fill="#1c1917">学</text>
+      <text class="mark" x="-15" y="53" font-size="15" fill="#1d5fb8">二</text>
+      <text class="character" x="0" y="105" font-size="40" fill="#9a938c">於</text>
+      <rect x="-45" y="10" width="20" height="20" rx="10" fill="#efe8d8"/>
+      <text class="number" x="-35" y="24" font-family="sans-serif" font-size="12" fill="#1c1917">2</text>
+      <text class="number" x="-35" y="94" font-family="sans-serif" font-size="12" fill="#9a938c">×</text>
+      <text class="continued" x="41" y="155" font-family="sans-serif" font-size="12" fill="#1d5fb8">2</text>
+      <path class="arrow" d="M41 140V33Q41 27 35 27H30" fill="none" stroke="#1d5fb8" stroke-width="1.6"/>
+      <path d="M24 27l8 -4v8z" fill="#1d5fb8"/>
+      </g>
+      <g class="column" transform="translate(93 48)">
+      <text class="character" x="0" y="35" font-size="40" fill="#1c1917">師</text>
+      <text class="mark" x="-15" y="53" font-size="15" fill="#1d5fb8">一</text>
+      <g transform="translate(24 -24)"><text class="punctuation" x="0" y="75" font-size="40" fill="#1c1917">。</text></g>
+      <rect x="-45" y="10" width="20" height="20" rx="10" fill="#efe8d8"/>
+      <text class="number" x="-35" y="24" font-family="sans-serif" font-size="12" fill="#1c1917">1</text>
+      <text class="continued" x="41" y="-19" font-family="sans-serif" font-size="12" fill="#1d5fb8">2</text>
+      <path class="arrow" d="M25 13H35Q41 13 41 7V-6" fill="none" stroke="#1d5fb8" stroke-width="1.6"/>
+      <path d="M41 -13l4 8h-8z" fill="#1d5fb8"/>
+      </g>
+      </svg>
+
+      """
+
+    expect run_command("--no-kana --height 2", input: input) == CommandResult { stdout: picture }
+  })
+}
+
+// Without its ず, 未知生 has the same marks as if it were read 生 知 未.
+test "--no-kana keeps second readings, so that a pupil still gets the whole order" with scenarios {
+  with_tool(() => {
+    options = "--edition {each("beginner", "marks")} --height {each(1, 10)}"
+    sheet = run_command("--no-kana {options}", input: with_kana)
+    expect texts_of("second_reading", sheet.stdout) == "ず"
+    expect sheet == run_command(options, input: "text: 未知『生』。\norder: 1 3 2 1\nkana: 未=/ず")
+    expect sheet != run_command(options, input: "text: 未知『生』。\norder: 3 2 1")
+  })
+}
+
+test "--no-kana doesn't change the reading" with scenarios {
+  with_tool(() => {
+    input = "text: 不入虎穴。\norder: 3 4 2 1\nkana: 不=[ず] 入=(い)ラ 穴=ニ\n"
+    expect run_command("--reading --no-kana", input: input)
+      == CommandResult { stdout: "虎穴に入らず。\n" }
+  })
+}
+
+test "--no-kana still reports a mistake in a kana: line" with scenarios {
+  with_tool(() => {
+    items = each("学=(まな", "学=a", "学=ブ 学=ビ", "師=ニ", "学=/ず")
+    input = "text: 学\norder: 1\nkana: {items}"
+    expect run_command("--no-kana", input: input)
+      == CommandResult { exit_code: 1, stderr: run_command("", input: input).stderr }
   })
 }

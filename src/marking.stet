@@ -34,6 +34,13 @@ pub type Marked {
   // Each long return has one series at both ends, and only earlier ones between them.
   claim every back in @returns { back.is_reversal or has_own_series(@marks, back) }
 
+pub fn Marked.as_exercise(self) -> Marked {
+  claim result.marks == @marks and result.returns == @returns
+  claim result.sentence == @sentence.as_exercise()
+
+  Marked { ..self, sentence: @sentence.as_exercise() }
+}
+
 spec fn is_in_linked_word(marks: [Mark], at: Int) -> Bool {
   marks.get(at)?.is_linked == true or marks.get(at - 1)?.is_linked == true
 }

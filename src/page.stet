@@ -18,13 +18,14 @@ const fonts = "'Noto Serif CJK JP', 'Noto Serif JP', 'Hiragino Mincho ProN', 'Yu
 // Something tall to put on the page, drawn around x = 0 and from y = 0 to `bottom`.
 data Strip { role: Text, body: Html, bottom: Int, gap_before: Int = 0 }
 
-pub data Format { edition: Edition, height: Height }
+pub data Format { edition: Edition, height: Height, is_exercise: Bool = false }
 
 pub fn draw(title: Str?, sentences: [Marked], supplied: Symbols, format: Format) -> Text {
   // Every column gets as much room as the widest, so that they're evenly spaced.
   var strips = List<Strip>(), widest = Reach {}
   if title is some(text) { strips.push(title_strip(text)) }
-  for marked in sentences {
+  for full in sentences {
+    marked = if format.is_exercise { full.as_exercise() } else { full }
     split = columns.split(marked.marks.size, marked.returns, format.height)
     var settings = split.map(column => typeset.set_column(marked, column, supplied, format.edition))
     reach = match format.edition {

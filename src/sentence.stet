@@ -125,6 +125,24 @@ pub fn Sentence.new(characters: [Character], readings: [Size], silent: [Size]) -
   Sentence { characters, readings, order, silent }
 }
 
+// Leaves off the kana that a pupil is to supply. Second readings stay, since no mark says that a
+// character is read twice, and a pupil would miss its first reading.
+pub fn Sentence.as_exercise(self) -> Sentence {
+  claim result.readings == @readings and result.silent == @silent
+  claim result.characters.size == @characters.size and every at, character in result.characters {
+    character == Character { ..@characters[at], kana: character.kana }
+      and character.kana.furigana.is_empty()
+      and character.kana.okurigana.is_empty()
+      and character.kana.second_reading == @characters[at].kana.second_reading
+  }
+
+  characters = @characters.map(character => {
+    Character { ..character, kana: Kana { second_reading: character.kana.second_reading } }
+  })
+
+  Sentence { ..self, characters }
+}
+
 fn check_mentions(characters: [Character], readings: [Size], silent: [Size]) {
   claim succeeds == names_each(characters, readings, silent)
 
