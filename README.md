@@ -152,7 +152,8 @@ Only tested:
 - A separate model agrees on where the punctuation comes in the written-out reading, for every short
   mix of characters, stops and brackets under three patterns of returns, and for random long ones.
   In every order of five characters, a lone pair of brackets holds all of its own that are read.
-- The picture of examples/sayings.txt, which has no kana, is byte for byte what it was before kana.
+- The picture of examples/sayings.txt, which has no kana, is byte for byte what it was before kana,
+  and that of examples/kana.txt what it was before `--no-kana`.
 - All the drawing, from looking up each mark's symbol on. test/read_back.py reads the built
   program's SVG, for random pages of up to four sentences and for one sentence of 50,000 characters.
   The title, sentences, characters and punctuation are in order, and each kana is there once, beside
@@ -160,3 +161,6 @@ Only tested:
   the one that `--reading` writes, and just the silent characters are gray. Nothing overlaps,
   reaches another column or leaves the page, going by the squares that a Japanese font's glyphs
   fill. No test uses a real font.
+- Each of those pages that has kana is also read back as an exercise sheet. It's the picture of a
+  file with no kana but the second readings, and has the full lesson's marks, numbers, arrows and
+  column breaks.

@@ -2,6 +2,7 @@
 """Reads the built program's pictures as a pupil would, going only by what's printed and where."""
 import bisect
 import collections
+import copy
 import itertools
 import os
 import random
@@ -116,8 +117,9 @@ def run(title, sentences, *options):
     return subprocess.run(command, input=source.encode(), stdout=subprocess.PIPE, check=True).stdout
 
 
-def draw(title, sentences, edition, height):
-    svg = ET.fromstring(run(title, sentences, "--edition", edition, "--height", str(height)))
+def draw(title, sentences, edition, height, *more):
+    options = "--edition", edition, "--height", str(height), *more
+    svg = ET.fromstring(run(title, sentences, *options))
     layout.check(svg)
     return svg
 
@@ -282,6 +284,19 @@ def check_reading(lines, sentences, page, order):
         assert re.findall(PUNCTUATION, line) == re.findall(PUNCTUATION, sentence.written)
 
 
+def check_exercise(title, sentences, edition, height, lesson):
+    """The sheet is the lesson, closed up as though it had no kana but its second readings."""
+    bare = [copy.copy(sentence) for sentence in sentences]
+    for sentence in bare:
+        sentence.kana = [Kana(second_reading=kana.second_reading) for kana in sentence.kana]
+        sentence.replaced = set()
+
+    svg = draw(title, sentences, edition, height, "--no-kana")
+    expected = run(title, bare, "--edition", edition, "--height", str(height))
+    assert ET.tostring(svg) == ET.tostring(ET.fromstring(expected))
+    assert vars(Page(svg)) == vars(lesson) | {"kana": [kana for each in bare for kana in each.kana]}
+
+
 def check(title, sizes, height, has_kana, rng):
     sentences = [Sentence(size, has_kana, rng) for size in sizes]
     text, order = [], []
@@ -312,6 +327,9 @@ def check(title, sizes, height, has_kana, rng):
 
     assert beginner.starts == plain.starts
     check_breaks(plain.starts, sentences, beginner.arrows, height)
+    if has_kana:
+        check_exercise(title, sentences, "beginner", height, beginner)
+        check_exercise(title, sentences, "marks", height, plain)
 
 
 rng = random.Random(1)

@@ -87,3 +87,11 @@ for edition in beginner marks; do
   done
 done | cksum > out
 expect_text out '759736910 94930'
+
+# Without --no-kana, a file with kana gives the picture that it did before there was that option.
+for edition in beginner marks; do
+  for height in 1 3 10; do
+    "$PROGRAM" "$(dirname "$0")/../examples/kana.txt" --edition $edition --height $height
+  done
+done | cksum > out
+expect_text out '3158891155 63357'
