@@ -136,8 +136,15 @@ Proved, for sentences of any length:
 - A sentence is divided into columns that hold each character once and in order, and none is too
   tall. Where they break is only tested.
 - The pieces of a written-out line are each reading of the supplied order and each punctuation mark,
-  once each and in their own order. Where the punctuation falls among the readings, how a reading is
-  spelled, and joining the pieces into lines are only tested.
+  once each and in their own order. How a reading is spelled, and joining the pieces into lines, are
+  only tested.
+- Each pair of brackets that's found is given a place to open that's no sooner than its first
+  reading, and a place to close that's after its last. Finding the pairs, that they wait no longer
+  than they have to, the places of other punctuation, and writing each mark in its place are only
+  tested.
+- A sentence that's made into an exercise loses its furigana and okurigana, and keeps its
+  characters, punctuation, second readings, marks and returns. So following its marks still gives
+  the supplied order. That `--no-kana` draws that sentence is only tested.
 - The page or the reading is handed every sentence, in the editor's order, and the same files are
   refused for both. After a mistake or a refusal, nothing is printed or saved. That what's printed
   or saved is that page or reading is only tested.

@@ -10,11 +10,21 @@ pub spec fn in_text(characters: [Character]) -> [Text] {
   characters.flat_map(character => character.before + character.after)
 }
 
+// Whether the marks go down a text of this many characters.
+pub spec fn run_down(marks: [Punctuation], size: Int) -> Bool {
+  (every mark in marks { mark.above <= size }) and every later in 0..marks.size {
+    every earlier in 0..later { marks[earlier].above <= marks[later].above }
+  }
+}
+
 pub fn list(characters: [Character]) -> List<Punctuation> {
   claim result.map(mark => mark.text) == in_text(characters)
+  claim run_down(result, characters.size)
 
   var marks = List<Punctuation>()
   for at, character in characters {
+    invariant run_down(marks, at)
+
     marks.append(character.before.map(text => Punctuation { text, above: at }))
     marks.append(character.after.map(text => Punctuation { text, above: at + 1 }))
   }
@@ -24,7 +34,16 @@ pub fn list(characters: [Character]) -> List<Punctuation> {
 
 // Returns, for each of the marks, how many readings come before it.
 pub fn place(marks: [Punctuation], sentence: Sentence) -> List<Size> {
+  proved require run_down(marks, sentence.characters.size)
   claim result.size == marks.size and every step in result { step <= sentence.readings.size }
+  claim every index in 1..result.size { result[index - 1] <= result[index] }
+
+  // No pair opens before the first reading inside it, or closes before the last.
+  claim every pair in pairs(marks, sentence) {
+    is_pair_in(pair, marks, sentence.readings)
+      and result[pair.opening] >= pair.inside.start
+      and result[pair.closing] >= pair.inside.end
+  }
 
   paired = pairs(marks, sentence)
   var steps = before_lower_readings(marks, sentence.readings)
@@ -47,6 +66,8 @@ pub fn place(marks: [Punctuation], sentence: Sentence) -> List<Size> {
 
 // For each mark, the step at which a character below it is first read, or else the end.
 fn before_lower_readings(marks: [Punctuation], readings: [Size]) -> List<Size> {
+  claim result.size == marks.size and every step in result { step <= readings.size }
+
   var steps = List<Size>(), step = 0
   for mark in marks {
     while step < readings.size and readings[step] < mark.above { step += 1 }
@@ -59,6 +80,24 @@ fn before_lower_readings(marks: [Punctuation], readings: [Size]) -> List<Size> {
 // The step of the first of some readings, and the step after the last.
 data Span { start: Size, end: Size }
 
+// Whether it's the span of the readings of the characters in `from..to`, or none if there are none.
+spec fn is_span_of(span: Span?, readings: [Size], from: Int, to: Int) -> Bool {
+  some(found) = span else return every at in readings { not (from <= at < to) }
+  found.start < found.end <= readings.size
+    and from <= readings[found.start] < to
+    and from <= readings[found.end - 1] < to
+    and every step, at in readings {
+      if from <= at < to { found.start <= step < found.end }
+    }
+}
+
+proof fn spans_join(a: Span?, b: Span?, readings: [Size], from: Int, middle: Int, to: Int) {
+  require from <= middle <= to,
+    is_span_of(a, readings, from, middle),
+    is_span_of(b, readings, middle, to)
+  claim is_span_of(join(a, b), readings, from, to)
+}
+
 fn join(a: Span?, b: Span?) -> Span? {
   some(first) = a else return b
   some(second) = b else return a
@@ -68,23 +107,59 @@ fn join(a: Span?, b: Span?) -> Span? {
 // Two brackets, by their indexes among the marks, and when the characters between them are read.
 data Pair { opening: Size, closing: Size, inside: Span }
 
+spec fn is_pair_in(pair: Pair, marks: [Punctuation], readings: [Size]) -> Bool {
+  pair.opening < pair.closing < marks.size
+    and is_span_of(pair.inside, readings, marks[pair.opening].above, marks[pair.closing].above)
+}
+
 // A pair that isn't closed yet. `inside` covers what has been passed in it so far.
 data OpenPair { opening: Size, inside: Span? = none }
 
+// Each open pair covers the characters down to the next one, and the last those down to `passed`.
+spec fn reach_down_to(
+  passed: Int,
+  open: [OpenPair],
+  marks: [Punctuation],
+  readings: [Size],
+) -> Bool {
+  pair = open.last() else return true
+  pair.opening < marks.size
+    and marks[pair.opening].above <= passed
+    and is_span_of(pair.inside, readings, marks[pair.opening].above, passed)
+    and reach_down_to(marks[pair.opening].above, open[..open.size - 1], marks, readings)
+}
+
 // Leaves out the pairs that have nothing read inside.
 fn pairs(marks: [Punctuation], sentence: Sentence) -> List<Pair> {
-  var spans = List<Span?>.filled(sentence.characters.size, none)  // It stays none if it's silent.
-  for step, at in sentence.readings {
-    spans[at] = join(spans[at], Span { start: step, end: step + 1 })
-  }
+  proved require run_down(marks, sentence.characters.size)
+  claim every pair in result { is_pair_in(pair, marks, sentence.readings) }
 
+  spans = character_spans(sentence)
   var paired = List<Pair>(), open = List<OpenPair>(), passed = 0
   for index, mark in marks {
+    invariant passed == if index == 0 { 0 } else { marks[index - 1].above }
+    invariant every pair in open { pair.opening < index }
+    invariant reach_down_to(passed, open, marks, sentence.readings)
+    invariant every pair in paired { is_pair_in(pair, marks, sentence.readings) }
+
     if edit open.last() is some(pair) {
-      for at in passed..mark.above { pair.inside = join(pair.inside, spans[at]) }
+      for at in passed..mark.above {
+        invariant is_span_of(pair.inside, sentence.readings, marks[pair.opening].above, at)
+
+        proof spans_join(
+          pair.inside,
+          spans[at],
+          sentence.readings,
+          marks[pair.opening].above,
+          at,
+          at + 1,
+        )
+        pair.inside = join(pair.inside, spans[at])
+      }
     }
 
     passed = mark.above
+    prove reach_down_to(passed, open, marks, sentence.readings)
     if is_opening(mark.text) {
       open.push(OpenPair { opening: index })
     } else if is_closing(mark.text) and open.pop() is some(pair) and pair.inside is some(inside) {
@@ -94,4 +169,21 @@ fn pairs(marks: [Punctuation], sentence: Sentence) -> List<Pair> {
   }
 
   paired
+}
+
+// For each character, when it's read, or none if it's silent.
+fn character_spans(sentence: Sentence) -> List<Span?> {
+  claim result.size == sentence.characters.size
+  claim every at, span in result { is_span_of(span, sentence.readings, at, at + 1) }
+
+  var spans = List<Span?>.filled(sentence.characters.size, none)
+  for step, at in sentence.readings {
+    invariant every other, span in spans {
+      is_span_of(span, sentence.readings[..step], other, other + 1)
+    }
+
+    spans[at] = join(spans[at], Span { start: step, end: step + 1 })
+  }
+
+  spans
 }
