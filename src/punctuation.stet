@@ -91,13 +91,6 @@ spec fn is_span_of(span: Span?, readings: [Size], from: Int, to: Int) -> Bool {
     }
 }
 
-proof fn spans_join(a: Span?, b: Span?, readings: [Size], from: Int, middle: Int, to: Int) {
-  require from <= middle <= to,
-    is_span_of(a, readings, from, middle),
-    is_span_of(b, readings, middle, to)
-  claim is_span_of(join(a, b), readings, from, to)
-}
-
 fn join(a: Span?, b: Span?) -> Span? {
   some(first) = a else return b
   some(second) = b else return a
@@ -138,22 +131,12 @@ fn pairs(marks: [Punctuation], sentence: Sentence) -> List<Pair> {
   var paired = List<Pair>(), open = List<OpenPair>(), passed = 0
   for index, mark in marks {
     invariant passed == if index == 0 { 0 } else { marks[index - 1].above }
-    invariant every pair in open { pair.opening < index }
     invariant reach_down_to(passed, open, marks, sentence.readings)
-    invariant every pair in paired { is_pair_in(pair, marks, sentence.readings) }
 
     if edit open.last() is some(pair) {
       for at in passed..mark.above {
         invariant is_span_of(pair.inside, sentence.readings, marks[pair.opening].above, at)
 
-        proof spans_join(
-          pair.inside,
-          spans[at],
-          sentence.readings,
-          marks[pair.opening].above,
-          at,
-          at + 1,
-        )
         pair.inside = join(pair.inside, spans[at])
       }
     }

@@ -182,6 +182,7 @@ fn without_first_readings(characters: [Character], readings: [Size]) -> List<Siz
           == times(readings[..step], other) - Int(is_begun[other] and character.is_read_twice())
     }
 
+    // Each first reading so far has been on the way down.
     invariant every done in 0..step {
       if is_first_reading(readings, done) { is_on_the_way_down(readings, done) }
     }
