@@ -109,50 +109,44 @@ There are two limits:
 
 ## What's proved and what's tested
 
-The proofs start from the sentences and symbols that were read from the file, and stop where the
-drawing begins. "Following the marks" means `follow` in src/marks.stet, a reader who is told which
-characters are silent, and `with_first_readings` in src/sentence.stet, who adds each first reading
-on the way down. That they read as a person would is only tested.
+The proofs cover what's worked out from the sentences and symbols. Reading those from the file,
+passing the options on, and turning the answers into SVG or text are only tested.
+
+"Following the marks" means what a model reader does (`follow` in src/marks.stet, and
+`with_first_readings` in src/sentence.stet). That a person reads the same way is only tested. The
+model is told which characters are silent, which the marks edition doesn't show a pupil.
 
 Proved, for sentences of any length:
-- A sentence is accepted exactly when each of its characters is read once, is read twice with a
-  second reading, or is declared silent and has no kana, and each first reading is on the way down.
-- Following the derived marks gives exactly the supplied order, with both readings of a character
-  that has two. No such character is in a linked word. Deriving the marks always ends, and never
-  panics. The program still follows them on every run, but that check can't fail.
-- A long return has one series at both ends, and any numeral between them is from an earlier series.
-  Each run takes the first series that comes after those it encloses and has enough symbols. It
-  takes them from the first, passing over only optional ones that it can do without. Every mark is
-  one that there's a symbol for.
-- An order is only refused as crossing if no marks at all would give it, for a link if none would
-  without one, and for linking a character that's read twice if none would without that. It's only
-  refused for want of a series if there's no way to choose one for each run, with runs and enclosing
-  as NOTES.md defines them. Any other order is accepted. The first three refusals hold the
-  characters that are at fault. The messages, and the run that's blamed for a series, are only
-  tested.
-- The returns that become arrows are just those that the order makes, and the marks lead along each.
-  In the lanes that they're given, no two share a point, even on the way out from the text and back.
-  That's on a grid of lanes and half characters, in one unbroken column.
-- A sentence is divided into columns that hold each character once and in order, and none is too
-  tall. Where they break is only tested.
-- The pieces of a written-out line are each reading of the supplied order and each punctuation mark,
-  once each and in their own order. How a reading is spelled, and joining the pieces into lines, are
-  only tested.
-- Each pair of brackets that's found is given a place to open that's no sooner than its first
-  reading, and a place to close that's after its last. Finding the pairs, that they wait no longer
-  than they have to, the places of other punctuation, and writing each mark in its place are only
-  tested.
-- A sentence that's made into an exercise loses its furigana and okurigana, and keeps its
-  characters, punctuation, second readings, marks and returns. So following its marks still gives
-  the supplied order. That `--no-kana` draws that sentence is only tested.
-- The page or the reading is handed every sentence, in the editor's order, and the same files are
-  refused for both. After a mistake or a refusal, nothing is printed or saved. That what's printed
-  or saved is that page or reading is only tested.
+- **Every character is accounted for.** It's read once, or twice if it has a second reading, or else
+  it's declared silent and has no kana. The first of two readings comes on the way down. A sentence
+  is refused if it breaks one of these rules, and otherwise goes on to be marked.
+- **Following the marks gives exactly your order,** with both readings of a character that has two.
+  Such a character is never in a linked word. Working out the marks never hangs or crashes.
+- **A long return uses a later series than those inside it,** and the same one at both ends. Each
+  run of marks, such as 一 二 三, takes the first such series that's long enough. It takes the symbols
+  in order, and only leaves out optional ones that it doesn't need. No mark lacks a symbol.
+- **An order is only refused on the four grounds above,** and only if no other choice of marks or
+  series would avoid that ground. The first three refusals find the characters at fault. The
+  messages, and which run is blamed for a series, are only tested.
+- **The arrows are just the returns that your order makes,** and lead where the marks do. No two
+  touch or cross when the sentence is laid out on a grid, as one long column. That they stay apart
+  on the page, and across column breaks, is only tested.
+- **A sentence's columns hold each character once and in order,** with no more than `--height` in
+  any. Where they break is only tested.
+- **The written-out reading drops, repeats and reorders nothing.** It has each reading in your
+  order, and each punctuation mark in the text's. How a reading is spelled is only tested.
+- **Brackets wait.** A pair isn't placed to open before the first reading inside it is due, or to
+  close until the last is over. That doesn't promise that it holds its words, since it may open
+  later. Which brackets are a pair, and just where any punctuation lands, are only tested.
+- **An exercise loses only its furigana and okurigana.** It keeps its marks, returns and second
+  readings, so following them still gives your order.
+- **Every sentence goes to the picture or the reading,** in the file's order, and both refuse the
+  same files. After a mistake or a refusal, neither is printed or saved.
 
 Only tested:
 - Reading the file, including its kana, that no symbol is invisible or has two meanings, and keeping
   the output off the input. test/symbols.py tries Unicode's other forms of each character as
-  symbols, and its lines and dashes as the link.
+  symbols, and each of its lines and dashes, one at a time, as the link.
 - Marks match those of well-known textbook sentences. For every order of up to seven characters,
   with any of them silent, a separate model agrees on which can be marked and how the marks read.
   So it does for up to six characters, with any of them read twice.
@@ -167,7 +161,7 @@ Only tested:
   its own character. The printed marks, kana, numbers and arrows give the supplied reading, which is
   the one that `--reading` writes, and just the silent characters are gray. Nothing overlaps,
   reaches another column or leaves the page, going by the squares that a Japanese font's glyphs
-  fill. No test uses a real font.
+  fill. No test uses a real font, and the symbols on those pages are all single characters.
 - Each of those pages that has kana is also read back as an exercise sheet. It's the picture of a
   file with no kana but the second readings, and has the full lesson's marks, numbers, arrows and
   column breaks.
