@@ -69,3 +69,62 @@ Each of these follows README.md or NOTES.md, but could hurt a user, and comes wi
   brackets nested to that depth. None took over 1.2 s.
 
 I had no Japanese font, so I saw the layout and the dashes, but no real characters or kana.
+
+## 2027-01-09, a second review, of 6831584
+
+The code is the same as in the review above, so its findings still stand, and aren't repeated. I
+found one more small bug, which takes an unusual character. With visible symbols, I found no wrong
+mark, and no panic or slow input.
+
+### Bug
+
+**Two invisible characters are accepted as symbols, so a mark can't be seen.** They're U+FFFC, which
+pasted rich text leaves in place of a picture, and the blank U+2800.
+
+    printf 'reversal: \357\277\274\ntext: AB\norder: 2 1\n' | tmp/main --edition marks
+
+- Right answer: a refusal, as U+200B and U+3164 get. NOTES.md says that invisible characters are
+  refused, and README.md lists "no symbol is invisible" as tested.
+- What it did: it exits 0, and Chromium shows exactly the same pixels as for `order: 1 2`. So a pupil
+  reads A B, where the order is B A. U+2800 (`\342\240\200`) does the same.
+- Either can hide in a series that looks right. With `level: 一 <U+FFFC> 二 三`, `text: 読漢文` and
+  `order: 2 3 1`, 読 gets the invisible mark in place of 二.
+
+### For the owner to decide
+None of these is plainly against README.md or NOTES.md, but each could hurt a user, and exits 0 with
+no warning.
+
+1. **Once there's a `link:`, a slip in `order:` can become a compound word.** For 不入虎穴、不得虎子。,
+   `3 4 2 1 7 8 5 6` has its last two numbers swapped, and links 不―得. For 読漢文, `3 1 2`, which
+   copies the numbers that the beginner's edition prints, links 読―漢. Both are refused without
+   `link:`, but one real compound needs it for the whole file. A link even passes over a full stop:
+   読書。学礼 with `4 2 3 1` makes one word of 書。学.
+2. **A dash in the text looks like the link.** With `link: ―`, 謂―仁義 read as 仁 義 謂, and 謂仁義 read
+   as 義 謂 仁, are both printed 謂二―仁義一. In the marks edition, only the stroke's size tells them
+   apart. And 三―省身 with `order: 3 1 2`, copied from a textbook with its stroke, gets two strokes,
+   and the reading ―身三省.
+3. **A stray closing quote closes the brackets around it.** If both inner quotes are typed as ”, then
+   曰、「読”論語”也。」 with `order: 曰 論 語 読 也` is written 曰、論語「読””也。」, where 論語 has left
+   the speech. With “ and ” it's 曰、「“論語”読也。」.
+4. **A comment can swallow a sentence.** If a comment and the lines after it end in a lone CR or
+   U+2028, they're all skipped, though some editors show them as separate lines. This gives only 書読:
+   `printf 'text: 読書\norder: 2 1\n# 2\rtext: 学礼\rorder: 2 1\n' | tmp/main --reading`.
+5. **The picture doesn't show which furigana replace their character.** `不=[ず]` and `不=(ず)` give
+   the same bytes, but the answer key has ず for one and 不 for the other.
+
+### What I tried
+- 6,000 random sentences, each with its own random series. These had optional symbols anywhere but
+  first, symbols of up to three characters, and `<`, `&` and quotes. The printed marks, and the 763
+  refusals for want of a series, all agreed with a model of NOTES.md that I wrote for this review.
+- The accepted ones again, with names for numbers, and with full-width typing, CRLF and a byte order
+  mark. The pictures were the same. So were the marks when a file had a sentence three times.
+- About 20 textbook sentences by hand, with 一レ, 上レ, 甲乙, a word of four characters, and two
+  characters in a row that are read twice. Also glosses, footnote numbers, and quotations that run
+  over several `text:` lines.
+- Saving: 20 runs to one file at once, a file size limit, named pipes, `-o /dev/stdout >> log`, file
+  modes, a name of 253 bytes, and roundabout paths to the input. Nothing was lost or left behind.
+- Shift JIS, EUC-JP, ISO-2022-JP and UTF-16, which are all refused.
+- 30,000 sentences in one file, which took at most 1.9 s and about 620 MB. Also returns nested 1,000
+  deep, and a title and kana of 100,000 characters, which each took under 0.4 s.
+
+I had no Japanese font either, so in Chromium I used Latin letters for the characters.
