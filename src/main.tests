@@ -345,3 +345,26 @@ test "--no-kana still reports a mistake in a kana: line" with scenarios {
       == CommandResult { exit_code: 1, stderr: run_command("", input: input).stderr }
   })
 }
+
+// The input is refused in the same words whatever is asked for, and nothing is printed or saved.
+fn expect_mistake(input: Str, line: Int, message: Str) {
+  for options in ["", "--edition marks", "--no-kana", "--reading"] {
+    for out in ["", " -o old.svg"] {
+      expect run_command(options + out, input: input) == failure(1, "line {line}: {message}")
+      expect read_file("old.svg") == "old"
+    }
+  }
+}
+
+test "a dash straight after a character is a mistake, with or without link:" with scenarios {
+  with_tool(() => {
+    advice = "is followed by a dash: links are drawn from the order, and needn't be typed"
+    expect_mistake("text: 謂―仁義\norder: 2 3 1\n", 1, "謂 (1) {advice}")
+    expect_mistake("link: ―\ntext: 三―省身\norder: 3 1 2\n", 2, "三 (1) {advice}")
+    expect_mistake(
+      "link: ―\ntext: 読書。\norder: 2 1\ntext: 吾日三 - 省吾身。\norder: 1 2 5 6 3 4\n",
+      4,
+      "三 (3) {advice}",
+    )
+  })
+}
