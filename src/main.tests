@@ -368,3 +368,46 @@ test "a dash straight after a character is a mistake, with or without link:" wit
     )
   })
 }
+
+table Piece | text: Str {
+  character | "字"
+  space     | "\u{3000}"
+  dash      | "―"
+  stop      | "。"
+  open      | "「"
+  close     | "」"
+}
+
+// What a pupil sees down the columns, who can't tell a link from punctuation that looks the same.
+fn seen_in(picture: Str) -> Text {
+  var seen = ""
+  for line in picture.lines() {
+    if ["character", "punctuation", "link"].any(role => line.contains("class=\"{role}\"")) {
+      seen.add(line.cut_text("</text>").0.cut_last('>').1 else "")
+    }
+  }
+
+  seen
+}
+
+// These are all read straight down, so none has a link.
+test "a short text is printed as typed, unless its characters would look linked" {
+  output = Output.picture(page.Format { edition: :marks, height: 10 })
+  settings = each("", "link: ―\n")
+  var texts: List<List<Piece>> = [[]]
+  while texts.pop() is some(pieces) {
+    if pieces.size < 5 { texts.append(Piece.all.map(piece => pieces + [piece])) }
+    if not pieces.has(:character) { continue }
+
+    text = pieces.map(piece => piece.text).join("")
+    as_typed = text.replace(Piece.space.text, "")
+    order = List.filled_by(text.count("字"), at => "{at + 1}").join(" ")
+    picture = render("{settings}text: {text}\norder: {order}", output) catch _ {
+      expect as_typed.contains("字―")
+      continue
+    }
+
+    expect not seen_in(picture).contains("字―")
+    expect seen_in(picture) == as_typed
+  }
+}

@@ -65,6 +65,23 @@ def check_strokes():
     assert not wrong, f"{len(wrong)} strokes: {''.join(wrong)}"
 
 
+def check_dashes():
+    """Any punctuation but a dash may follow a character, and so may a character that's a line."""
+    wrong = []
+    for c in NAMES:
+        category = unicodedata.category(c)
+        if category.startswith("P") or c in "一ー−～─":
+            done = run(f"text: 学{c}\norder: {'1' if category.startswith('P') else '1 2'}")
+            if category == "Pd":
+                is_right = done.returncode == 1 and "学 (1) is followed by a dash" in done.stderr
+            else:
+                is_right = done.returncode == 0
+            if not is_right:
+                wrong.append(c)
+    assert not wrong, f"{len(wrong)} after a character: {''.join(wrong)}"
+
+
 check_forms()
 check_variants()
 check_strokes()
+check_dashes()
