@@ -28,7 +28,8 @@
 8. `--reading` refuses just the files that the picture does.
 9. Every kana is printed once, beside its own character, overlapping nothing, except for those that
    `--no-kana` leaves off.
-10. A file without kana gives exactly the picture that it did before there were kana.
+10. A file without kana, if it has no mistake, gives exactly the picture that it did before there
+    were kana.
 11. Without `--no-kana`, every picture is exactly as it was before there was that option.
 12. The exercise sheet has the same marks as the full lesson, and its columns break in the same
     places.
@@ -64,6 +65,8 @@
   variation selector straight after a character or a symbol that isn't punctuation.
 - Punctuation is whatever Unicode classes as such. So the ditto mark 〃 has no place in the order,
   while 々, ～ and ─ are characters, which have to be read or silent.
+- The dashes that can't follow a character are Unicode's dash punctuation, which includes - and 〜.
+  ー, − and ─ aren't among them.
 - In `order:`, `silent:` and `kana:`, a number is always a position, even if the text has that
   digit.
 - A comment is a whole line. A # further on is part of the value.

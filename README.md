@@ -46,6 +46,12 @@ output that's the input, and 3 if the output can't be written.
 | `link` | The stroke that joins a compound word, such as 三省, so that a return can lead to it. There's no default. |
 | `title` | A heading, on the right of the page. |
 
+Links are drawn from the order, and needn't be typed. A dash straight after a character would pass
+for one, so a text such as 謂―仁義 or 三 - 省 is a mistake, with or without `link:`. A dash is whatever
+Unicode classes as one, and spaces between the two don't count. The limit is that no text can have a
+dash there, even as punctuation. One at the start of a text, or after other punctuation, stays as it
+is, as in 読書。――論語.
+
 An order that the marks can express always gets a picture. A series is never reused, an enclosing
 return takes a later one, and a link never passes over a silent character. Other marks would mislead
 a pupil, so they don't count. That leaves four grounds for refusing an order, which is reported with
@@ -147,6 +153,9 @@ Only tested:
 - Reading the file, including its kana, that no symbol is invisible or has two meanings, and keeping
   the output off the input. test/symbols.py tries Unicode's other forms of each character as
   symbols, and each of its lines and dashes, one at a time, as the link.
+- A dash after a character is refused, and other punctuation is printed as typed, for every text of
+  up to five characters, spaces, dashes, stops and brackets. test/symbols.py tries each of Unicode's
+  punctuation marks after a character.
 - Marks match those of well-known textbook sentences. For every order of up to seven characters,
   with any of them silent, a separate model agrees on which can be marked and how the marks read.
   So it does for up to six characters, with any of them read twice.

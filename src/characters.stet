@@ -34,4 +34,6 @@ pub fn is_closing(glyph: Str) -> Bool {
   category_of(glyph) is :close_punctuation | :final_punctuation
 }
 
+pub fn is_dash(glyph: Str) -> Bool { category_of(glyph) is :dash_punctuation }
+
 fn category_of(glyph: Str) -> unicode.Category { unicode.category(glyph.char_list()[0]) }

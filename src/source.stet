@@ -91,6 +91,11 @@ fn in_parentheses(word: Str) -> Str? {
 fn parse_entry(block: [Field]) -> Entry {
   var text = characters.split(block[0].value)
   if text.is_empty() { fail block[0].problem("the text has no characters") }
+  if text.find_where(character => looks_linked(character)) is some(at) {
+    advice = "links are drawn from the order, and needn't be typed"
+    fail block[0].problem("{sentence.name(text, at)} is followed by a dash: {advice}")
+  }
+
   order_field = find_once(block, :order) else fail block[0].problem("the text has no order:")
 
   var places = Map<Text, List<Size>>()
@@ -110,6 +115,11 @@ fn parse_entry(block: [Field]) -> Entry {
   }
 
   Entry { line: order_field.line, sentence: checked }
+}
+
+// A dash that's printed straight below a character would pass for a link.
+fn looks_linked(character: Character) -> Bool {
+  character.after.first() is some(glyph) and characters.is_dash(glyph)
 }
 
 fn add_kana(edit text: List<Character>, field: Field, places: Map<Text, List<Size>>) {
