@@ -411,3 +411,15 @@ test "a short text is printed as typed, unless its characters would look linked"
     expect seen_in(picture) == as_typed
   }
 }
+
+test "a parenthesis in a symbol is a mistake, and the first such word is quoted" with scenarios {
+  with_tool(() => {
+    sentence = "text: 読漢文\norder: 2 3 1\n"
+    reason = "has a parenthesis, which can only go around one optional symbol in level:"
+    expect_mistake("level: 一 二 (三 四)\ntext: 使人読漢文\norder: 2 4 5 3 1\n", 1, "(三 {reason}")
+    expect_mistake("level: 一 二\nlevel: 上 （中）下\n{sentence}", 2, "（中）下 {reason}")
+    expect_mistake("level: 上 ( 中 ) 下\n{sentence}", 1, "( {reason}")
+    expect_mistake("level: 上（中）下\n{sentence}", 1, "上（中）下 {reason}")
+    expect_mistake("title: (一)\nlevel: 一 二)\nreversal: (レ)\n{sentence}", 2, "二) {reason}")
+  })
+}
