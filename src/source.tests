@@ -173,3 +173,39 @@ test "a second reading that doesn't fit the order is reported at the order" {
   expect problem_in("{text} 生 未 知 未")
     == "3: 未 (1) has to have its first reading on the way down: after only characters above it, and straight before one below it"
 }
+
+// Every word of one to four letters and parentheses.
+fn short_words() -> List<Text> {
+  var words = List<Text>(), longest: List<Text> = [""]
+  for _ in 0..4 {
+    longest = longest.flat_map(word => "a()（）".char_list().map(c => "{word}{c}"))
+    words.extend(longest)
+  }
+
+  words
+}
+
+test "a symbol is just the letters that were typed, or else its word is quoted" {
+  (key, others) = each(("reversal", ""), ("link", ""), ("level", "x"), ("level", "x (y)"))
+  for word in short_words() {
+    letters = "a".repeat(word.count("a"))
+    is_optional = key == "level"
+      and not letters.is_empty()
+      and word.replace("（", "(").replace("）", ")") == "({letters})"
+
+    supplied = parse("{key}: {others} {word}\ntext: 学\norder: 1").symbols catch problem {
+      expect word != letters and not is_optional
+      expect problem.line == 1 and problem.message.starts_with("{word} ")
+      continue
+    }
+
+    symbol = match key {
+      "reversal" => Symbol { text: supplied.reversal }
+      "link" => Symbol { text: supplied.link else "" }
+      else => supplied.levels[0].last() else panic("a series isn't empty")
+    }
+
+    expect symbol == Symbol { text: letters, is_optional }
+    expect word == letters or is_optional
+  }
+}
