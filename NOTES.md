@@ -45,6 +45,7 @@
 - Any `level:` line replaces all the default series. No symbol may have two meanings. Two forms of
   one character, such as 一 and ㆒, are the same symbol, unless one is in a circle or a box. Characters
   that merely look alike, such as 二 and ニ, are left to the editor.
+- If several words in the settings can't be symbols, the first in the file is quoted, as it was typed.
 - A compound word's mark and arrows are at its first character.
 - A character that's read twice has the marks and arrows of its second reading. Its two numbers are
   one above the other, with the first on top.

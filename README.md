@@ -46,6 +46,9 @@ output that's the input, and 3 if the output can't be written.
 | `link` | The stroke that joins a compound word, such as 三省, so that a return can lead to it. There's no default. |
 | `title` | A heading, on the right of the page. |
 
+No symbol may contain any of `()（）`, even if no sentence uses it. In `level:`, each optional symbol
+has its own pair around it, with no spaces inside, as in `一 二 (三) (四)`.
+
 Links are drawn from the order, and needn't be typed. A dash straight after a character would pass
 for one, so a text such as 謂―仁義 or 三 - 省 is a mistake, with or without `link:`. A dash is whatever
 Unicode classes as one, and spaces between the two don't count. The limit is that no text can have a
@@ -156,6 +159,7 @@ Only tested:
 - A dash after a character is refused, and other punctuation is printed as typed, for every text of
   up to five characters, spaces, dashes, stops and brackets. test/symbols.py tries each of Unicode's
   punctuation marks after a character.
+- No symbol has a parenthesis, for every word of up to four letters and parentheses.
 - Marks match those of well-known textbook sentences. For every order of up to seven characters,
   with any of them silent, a separate model agrees on which can be marked and how the marks read.
   So it does for up to six characters, with any of them read twice.

@@ -50,6 +50,12 @@ fn find_once(block: [Field], key: Key) -> Field? {
 }
 
 fn parse_symbols(settings: [Field]) -> Symbols {
+  // This goes in the file's order, so that it's the first faulty word that's quoted.
+  for field in settings {
+    if field.key is :title { continue }
+    for word in unicode.words(field.value) { check_symbol(word, field) }
+  }
+
   var chosen = Symbols.textbook()
   if find_once(settings, :reversal) is some(field) { chosen.reversal = parse_symbol(field) }
   if find_once(settings, :link) is some(field) { chosen.link = parse_symbol(field) }
@@ -61,6 +67,16 @@ fn parse_symbols(settings: [Field]) -> Symbols {
   }
 
   chosen
+}
+
+// Refuses a word that wouldn't be printed as the symbol that was meant.
+fn check_symbol(word: Str, field: Field) {
+  symbol = if field.key is :level { in_parentheses(word) else word } else { word }
+  if symbol.char_list().any(c => c is '(' | ')' | '（' | '）') {
+    fail field.problem(
+      "{word} has a parenthesis, which can only go around one optional symbol in level:"
+    )
+  }
 }
 
 fn parse_symbol(field: Field) -> Text {

@@ -61,7 +61,7 @@ test "any colon, space, parenthesis or digit may be full-width" (widened: [Bool;
 fn full_width(c: Char) -> Char { Char.of(u32(Int(c) + 0xfee0)) else panic("it's ASCII") }
 
 test "empty parentheses don't make an invisible symbol" {
-  expect parse("level: a ()\ntext: 学\norder: 1").symbols.levels[0][1] == Symbol { text: "()" }
+  expect problem_in("level: a ()\ntext: 学\norder: 1").starts_with("1: () has a parenthesis")
 }
 
 test "a field that's missing, repeated or misplaced is reported" {

@@ -31,7 +31,9 @@ def check_forms():
         # A level: line would read these as several symbols, or as an optional one.
         if plain == form or " " in plain or plain.startswith("("):
             continue
-        if can_tell_apart(plain, form) != name.startswith(("CIRCLED ", "SQUARED ")):
+        if plain == ")":
+            assert ") has a parenthesis" in run(f"level: ) {form}\ntext: 学\norder: 1").stderr
+        elif can_tell_apart(plain, form) != name.startswith(("CIRCLED ", "SQUARED ")):
             wrong.append(form)
     assert not wrong, f"{len(wrong)} forms: {''.join(wrong[:20])}"
 
