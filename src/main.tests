@@ -423,3 +423,12 @@ test "a parenthesis in a symbol is a mistake, and the first such word is quoted"
     expect_mistake("title: (一)\nlevel: 一 二)\nreversal: (レ)\n{sentence}", 2, "二) {reason}")
   })
 }
+
+test "a link of more than one character is a mistake, even if it isn't needed" with scenarios {
+  with_tool(() => {
+    link = each("――", "--")
+    sentence = each("text: 三省身\norder: 3 1 2\n", "text: 読書\norder: 2 1\n")
+    message = "{link} is more than one character, and link: takes a single one"
+    expect_mistake("link: {link}\n{sentence}", 1, message)
+  })
+}
