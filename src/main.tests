@@ -432,3 +432,27 @@ test "a link of more than one character is a mistake, even if it isn't needed" w
     expect_mistake("link: {link}\n{sentence}", 1, message)
   })
 }
+
+// Each of these is one character to an editor, though the last two take two code points.
+table Stroke | text: Str     | is_typed_across: Bool {
+  bar        | "―"           | true
+  hyphen     | "-"           | true
+  box        | "─"           | true
+  upright    | "㆐"          | false
+  variant    | "丨\u{e0100}" | false
+  accented   | "l\u{301}"    | false
+}
+
+test "a link is drawn as one stroke that runs down the column, or else is refused" {
+  output = Output.picture(page.Format { edition: :marks, height: 10 })
+  strokes = List.filled_by(each(1, 2, 3), _ => each(Stroke.all))
+  link = strokes.map(stroke => stroke.text).join("")
+  picture = render("link: {link}\ntext: 三省身\norder: 3 1 2", output) catch problem {
+    expect strokes.size > 1 and problem.line == 1
+    return
+  }
+
+  drawn = picture.lines().first_where(line => line.contains(`class="link"`)) else ""
+  expect drawn.contains("rotate(90 ") == strokes[0].is_typed_across
+  expect seen_in(picture) == "三{strokes[0].text}省身"
+}
