@@ -43,7 +43,7 @@ output that's the input, and 3 if the output can't be written.
 | `kana` | Furigana, okurigana and second readings, as below. |
 | `reversal` | The symbol for reading two neighbors the other way round. The default is レ. |
 | `level` | The symbols for longer returns, with a line for each level of nesting, innermost first. Those in parentheses are only used when needed, the earliest first. The default is 一 to 十, 上 (中) 下, 甲 to 癸, and 天 地 人. |
-| `link` | The stroke that joins a compound word, such as 三省, so that a return can lead to it. There's no default. |
+| `link` | The stroke that joins a compound word, such as 三省, so that a return can lead to it. It's a single character, counted as in a text, so ― and not ――. Other symbols may be longer. There's no default. |
 | `title` | A heading, on the right of the page. |
 
 No symbol may contain any of `()（）`, even if no sentence uses it. In `level:`, each optional symbol
@@ -159,7 +159,8 @@ Only tested:
 - A dash after a character is refused, and other punctuation is printed as typed, for every text of
   up to five characters, spaces, dashes, stops and brackets. test/symbols.py tries each of Unicode's
   punctuation marks after a character.
-- No symbol has a parenthesis, for every word of up to four letters and parentheses.
+- No symbol has a parenthesis, for every word of up to four letters and parentheses. A link of two
+  or three strokes is refused.
 - Marks match those of well-known textbook sentences. For every order of up to seven characters,
   with any of them silent, a separate model agrees on which can be marked and how the marks read.
   So it does for up to six characters, with any of them read twice.

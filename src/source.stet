@@ -77,6 +77,11 @@ fn check_symbol(word: Str, field: Field) {
       "{word} has a parenthesis, which can only go around one optional symbol in level:"
     )
   }
+
+  // A longer one would lie across the column.
+  if field.key is :link and unicode.grapheme_count(word) > 1 {
+    fail field.problem("{word} is more than one character, and link: takes a single one")
+  }
 }
 
 fn parse_symbol(field: Field) -> Text {

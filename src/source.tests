@@ -194,7 +194,7 @@ test "a symbol is just the letters that were typed, or else its word is quoted" 
       and word.replace("（", "(").replace("）", ")") == "({letters})"
 
     supplied = parse("{key}: {others} {word}\ntext: 学\norder: 1").symbols catch problem {
-      expect word != letters and not is_optional
+      expect (word != letters and not is_optional) or (key == "link" and letters.size > 1)
       expect problem.line == 1 and problem.message.starts_with("{word} ")
       continue
     }
