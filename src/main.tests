@@ -456,3 +456,12 @@ test "a link is drawn as one stroke that runs down the column, or else is refuse
   expect drawn.contains("rotate(90 ") == strokes[0].is_typed_across
   expect seen_in(picture) == "三{strokes[0].text}省身"
 }
+
+test "a blank that would make a mark invisible is a mistake" with scenarios {
+  with_tool(() => {
+    (blank, code) = each(("\u{fffc}", "U+FFFC"), ("\u{2800}", "U+2800"))
+    message = "{code} can't be printed"
+    expect_mistake("reversal: {blank}\ntext: 読書\norder: 2 1\n", 1, message)
+    expect_mistake("level: 一 {blank} 二 三\ntext: 読漢文\norder: 2 3 1\n", 1, message)
+  })
+}
