@@ -209,3 +209,35 @@ test "a symbol is just the letters that were typed, or else its word is quoted" 
     expect word == letters or is_optional
   }
 }
+
+// Unicode has no property for the last two, which it classes as symbols, though they're blank.
+test "a blank is refused anywhere in a file, except in a comment" {
+  (blank, code) = each(("\u{200b}", "200B"), ("\u{fffc}", "FFFC"), ("\u{2800}", "2800"))
+  lines = """
+    # 第一課
+    title: 論語
+    reversal: レ
+    level: 上 (中) 下
+    link: ―
+
+    text: 「学而。」
+    order: 学
+    silent: 2
+    kana: 学=(まな)ブ
+    """.lines()
+
+  for index, line in lines {
+    for size in 0..=line.char_count() {
+      before = unicode.first_graphemes(line, size)
+      var changed = lines.map(other => "{other}")
+      changed[index] = "{before}{blank}{line[before.size..]}"
+      expect problem_in(changed.join("\n"))
+        == if before.starts_with("#") { "none" } else { "{index + 1}: U+{code} can't be printed" }
+    }
+  }
+}
+
+test "the symbols next to the blanks can be seen, and are accepted" {
+  expect problem_in("reversal: {each("\u{27ff}", "\u{2801}", "\u{fffd}")}\ntext: 学\norder: 1")
+    == "none"
+}
