@@ -63,7 +63,8 @@
 - A column ends early, though no less than half full, if that avoids splitting a return. Both
   editions break their columns in the same places.
 - Spaces in a text are dropped. Control characters and invisible ones are refused, except for a
-  variation selector straight after a character or a symbol that isn't punctuation.
+  variation selector straight after a character or a symbol that isn't punctuation. The invisible
+  ones are those that Unicode classes as format characters or as ignorable, and U+FFFC and U+2800.
 - Punctuation is whatever Unicode classes as such. So the ditto mark 〃 has no place in the order,
   while 々, ～ and ─ are characters, which have to be read or silent.
 - The dashes that can't follow a character are Unicode's dash punctuation, which includes - and 〜.

@@ -56,7 +56,7 @@ fn is_unprintable(c: Char) -> Bool {
   c != '\t'
     and (unicode.category(c) is :control | :format
       or unicode.is_default_ignorable(c)
-      or c is '\u{fffe}' | '\u{ffff}')
+      or c is '\u{2800}' | '\u{fffc}' | '\u{fffe}' | '\u{ffff}')
 }
 
 // A variation selector is part of the character before it. After a space, a key's colon or an
