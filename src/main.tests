@@ -465,3 +465,36 @@ test "a blank that would make a mark invisible is a mistake" with scenarios {
     expect_mistake("level: 一 {blank} 二 三\ntext: 読漢文\norder: 2 3 1\n", 1, message)
   })
 }
+
+test "a comment that hides a sentence after a line break is a mistake" with scenarios {
+  with_tool(() => {
+    (end, code) = each(("\r", "U+000D"), ("\u{2028}", "U+2028"))
+    expect_mistake(
+      "text: 読書\norder: 2 1\n# 2{end}text: 学礼{end}order: 2 1\n",
+      3,
+      "the comment goes on after {code}, which some editors show as the end of a line",
+    )
+  })
+}
+
+test "a lesson that comes close to each of these mistakes is still read" with scenarios {
+  with_tool(() => {
+    input = """
+      # 第一課 (草稿)――\u{2800}
+      link: ―
+      reversal: re
+      level: 一 二 (三) （四）
+      text: 使人読漢文
+      order: 2 4 5 3 1
+      text: ―三省身
+      order: 3 1 2
+      # 2
+      text: 読書。――論語
+      order: 2 1 3 4
+
+      """
+
+    expect run_command("--reading", input: input.replace("\n", "\r\n"))
+      == CommandResult { stdout: "人漢文読使\n―身三省\n書読。――論語\n" }
+  })
+}
