@@ -71,7 +71,8 @@
   ー, − and ─ aren't among them.
 - In `order:`, `silent:` and `kana:`, a number is always a position, even if the text has that
   digit.
-- A comment is a whole line. A # further on is part of the value.
+- A comment is a whole line. A # further on is part of the value. White space before a comment's #
+  isn't part of it, so a form feed or a carriage return may come there.
 - The first mistake ends the run, and nothing is written, even for the other sentences. The
   output is never written to the input file, whether the two are named or redirected. That can't
   save one that's piped in, as in `cat in | kaeriten -o in`, or that the shell empties with `> in`.

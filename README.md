@@ -55,6 +55,10 @@ Unicode classes as one, and spaces between the two don't count. The limit is tha
 dash there, even as punctuation. One at the start of a text, or after other punctuation, stays as it
 is, as in 読書。――論語.
 
+Lines end in LF or CRLF. Some editors also start a new line at a lone carriage return, U+000B, U+000C,
+U+0085, U+2028 or U+2029, so a comment that has anything but white space after one of those is a
+mistake. A comment may hold anything else.
+
 An order that the marks can express always gets a picture. A series is never reused, an enclosing
 return takes a later one, and a link never passes over a silent character. Other marks would mislead
 a pupil, so they don't count. That leaves four grounds for refusing an order, which is reported with
@@ -161,6 +165,7 @@ Only tested:
   punctuation marks after a character.
 - No symbol has a parenthesis, for every word of up to four letters and parentheses. A link of two
   or three strokes is refused.
+- A comment hides no line after it, for every mix of up to four line breaks, spaces and sentences.
 - Marks match those of well-known textbook sentences. For every order of up to seven characters,
   with any of them silent, a separate model agrees on which can be marked and how the marks read.
   So it does for up to six characters, with any of them read twice.

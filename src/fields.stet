@@ -16,16 +16,31 @@ pub fn parse(input: [u8]) -> List<Field> {
     line += 1
     decoded = bytes.utf8() else fail Problem { line, message: "the line isn't UTF-8" }
     content = unicode.trim(decoded.trim_prefix("\u{feff}"))
-    if content.is_empty() or content.starts_with("#") { continue }
-    fields.push(parse_field(line, content))
+    if content.starts_with("#") {
+      check_comment(line, content)
+    } else if not content.is_empty() {
+      fields.push(parse_field(line, content))
+    }
   }
 
   fields
 }
 
+// The comment has been trimmed, so any line break in it has more than white space after it.
+fn check_comment(line: Int, comment: Str) {
+  for c in comment.chars {
+    if c is '\r' | '\u{b}' | '\u{c}' | '\u{85}' | '\u{2028}' | '\u{2029}' {
+      reason = "which some editors show as the end of a line"
+      fail Problem { line, message: "the comment goes on after {code_of(c)}, {reason}" }
+    }
+  }
+}
+
+fn code_of(c: Char) -> Text { "U+{Int(c).hex(4).upper_ascii()}" }
+
 fn parse_field(line: Int, content: Str) -> Field {
   if find_unprintable(content) is some(c) {
-    fail Problem { line, message: "U+{Int(c).hex(4).upper_ascii()} can't be printed" }
+    fail Problem { line, message: "{code_of(c)} can't be printed" }
   }
 
   // A Japanese keyboard gives the full-width colon.
