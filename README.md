@@ -157,9 +157,10 @@ Proved, for sentences of any length:
   same files. After a mistake or a refusal, neither is printed or saved.
 
 Only tested:
-- Reading the file, including its kana, that no symbol is invisible or has two meanings, and keeping
-  the output off the input. test/symbols.py tries Unicode's other forms of each character as
-  symbols, and each of its lines and dashes, one at a time, as the link.
+- Reading the file, including its kana, that no symbol has two meanings, and keeping the output off
+  the input. test/symbols.py tries Unicode's other forms of each character as symbols, and each of
+  its lines and dashes, one at a time, as the link.
+- No symbol is U+FFFC, U+2800 or a character that Unicode calls invisible.
 - A dash after a character is refused, and other punctuation is printed as typed, for every text of
   up to five characters, spaces, dashes, stops and brackets. test/symbols.py tries each of Unicode's
   punctuation marks after a character.
