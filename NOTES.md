@@ -1,17 +1,5 @@
 # Notes
 
-## Open questions
-Each of these is a file on which rule 15 clashes with rule 13 or 14. None has one of the five
-mistakes, so for now rule 15 wins, and they exit 0.
-- **Should U+2028 and U+2029 be refused inside `title:` and `level:`, as they are in a comment?**
-  They count as spaces there. If `level: 一 二`, `text: 学礼` and `order: 2 1` are parted by them, the
-  sentence becomes more symbols, and is left out of the lesson. After `title:`, it becomes part of
-  the title. Refusing them would keep rule 14, at the cost of files that use one as a space.
-- **Should a link with a variation selector or a combining mark be turned, or refused?** ─ with
-  U+FE0E after it is one character, so it's accepted, but it lies across the column as ―― would.
-- **Should more blanks be refused?** Unicode has no list of them. A few rare ones, such as U+1D159
-  and U+13441, are accepted as symbols, though a font that has them may draw nothing.
-
 ## Rules that must always hold
 1. A reader who follows the marks and the kana reads the characters in exactly the order that I
    supplied, and never reads one that I declared silent.
@@ -38,8 +26,11 @@ mistakes, so for now rule 15 wins, and they exit 0.
 11. Without `--no-kana`, every picture is exactly as it was before there was that option.
 12. The exercise sheet has the same marks as the full lesson, and its columns break in the same
     places.
-13. Every mark that a pupil needs can be seen, and is just the symbol that I meant.
-14. No sentence of mine is left out without my being told.
+13. Every mark that a pupil needs can be seen, and is just the symbol that I meant. This has two
+    limits: a link with a variation selector or a combining mark isn't turned to run down the
+    column, and rare blanks such as U+1D159 are accepted as symbols.
+14. No sentence of mine is left out without my being told. This has one limit: U+2028 or U+2029 in
+    `title:` or `level:` is a space, and can hide a sentence.
 15. A file gives exactly the picture, reading or refusal that it did before these five were
     mistakes, unless it has one: a dash straight after a character, a parenthesis in a symbol, a
     link of more than one character, U+FFFC or U+2800 outside a comment, and a comment that goes on

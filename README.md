@@ -51,9 +51,8 @@ has its own pair around it, with no spaces inside, as in `一 二 (三) (四)`.
 
 Links are drawn from the order, and needn't be typed. A dash straight after a character would pass
 for one, so a text such as 謂―仁義 or 三 - 省 is a mistake, with or without `link:`. A dash is whatever
-Unicode classes as one, and spaces between the two don't count. The limit is that no text can have a
-dash there, even as punctuation. One at the start of a text, or after other punctuation, stays as it
-is, as in 読書。――論語.
+Unicode classes as one, and spaces between the two don't count. One at the start of a text, or after
+other punctuation, stays as it is, as in 読書。――論語.
 
 Lines end in LF or CRLF. Some editors also start a new line at a lone carriage return, U+000B, U+000C,
 U+0085, U+2028 or U+2029, so a comment that has anything but white space after one of those is a
@@ -80,8 +79,7 @@ A sentence may have one `kana:` line, with spaces between its items. An item nam
 | `/` and a second reading | `未=(いま)ダ/ず` | On its left |
 
 Kana are ぁ to ゖ, ァ to ヶ, and ー, and are printed as they're typed. Any of `=()[]/` may be
-full-width. A character has at most one item, and a silent one has none. Long kana push the next
-character down, so `--height` doesn't limit how tall the picture is.
+full-width. A character has at most one item, and a silent one has none.
 
 A character with a second reading is named twice in `order:`, as in `order: 未 生 知 未` for 未知生. Its
 first reading comes on the way down: all that's read earlier is above it, and the next thing is
@@ -114,11 +112,39 @@ picture does, and `--edition`, `--height` and `--no-kana` make no difference to 
   書「読」. Any punctuation that follows a waiting bracket waits with it, even a closing bracket that
   would have come sooner.
 
-There are two limits:
+## Limits
+
+These slips in a lesson get no warning:
+- With `link:`, a slip in `order:` can become a compound word, so check `--reading`. For example,
+  読漢文 with `order: 3 1 2` in place of `2 3 1` links 読 to 漢, and is read 文読漢.
+- U+2028 or U+2029 in `title:` or `level:` is a space, though some editors show it as the end of a
+  line. It can hide a sentence, which then becomes part of the title or the series.
+- A link with a variation selector or a combining mark isn't turned, so a stroke such as ─ then lies
+  across the column.
+- Rare blanks, such as U+1D159 and U+13441, are accepted as symbols, though a font that has them may
+  draw nothing.
+- Different characters that look alike, such as 二 and ニ, are accepted as two symbols.
+
+The picture has these limits:
+- The marks edition doesn't show which characters are silent, as textbooks don't.
+- Long kana push the next character down, so `--height` doesn't limit how tall the picture is.
+- No text can have a dash straight after a character, even as punctuation.
+
+In the written-out reading, punctuation keeps its order while the words move, so it can land badly:
+- A return across a comma or a stop puts it early. 聞、「王好楽。」, read as 王 楽 好 聞, is written
+  、「王楽好。」聞.
+- Two pairs of brackets that are read in reverse order can leave the second one empty. So
+  「学」於『師』。 is written 師に「学ぶ」『』。
+- A pair of brackets can also lose just some of its words. 「不」『知者』, read as 知 不 者, is written
+  知「不」『者』.
+- Straight quotes aren't brackets. 読"論語"。, read as 論 語 読, is written "論語読"。
+- A stray ” closes the 「 around it. 曰、「読”論語”也。」, read as 曰 論 語 読 也, is written
+  曰、論語「読””也。」.
 - Okurigana always stay with their character, even inside a bracket. So 読『論語』 is written
   『論語を』読む, and can't be made 『論語』を読む.
-- Two pairs that are read in reverse order can leave the second one empty, since punctuation keeps
-  its order. So 「学」於『師』。 is written 師に「学ぶ」『』。
+
+The program refuses to write over its input. But it can't protect a lesson that's piped in, as in
+`cat in | tmp/main -o in`, or one that the shell empties first, as in `tmp/main in > in`.
 
 ## What's proved and what's tested
 
