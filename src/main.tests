@@ -71,6 +71,8 @@ test "an order that the marks can't express is reported, and nothing is drawn" w
     expect read_file("old.svg") == "old"
     expect run_command("", input: "text: 三省吾身\norder: 3 4 1 2")
       == refusal(2, "it returns to 三 (1) and reads 三省 as one word, which needs a link: symbol")
+    expect run_command("--reading", input: "text: 吾日三省吾身。\norder: 1 2 5 6 3 4\n")
+      == refusal(2, "it returns to 三 (3) and reads 三省 as one word, which needs a link: symbol")
     expect run_command("", input: "link: -\ntext: 未省身\norder: 1 3 1 2\nkana: 未=/ず")
       == refusal(3, "未 (1) is read twice, so it can't be part of a linked word")
     expect run_command("", input: "level: 一 二\ntext: 不為児孫買美田\norder: 3 4 2 6 7 5 1")
@@ -496,5 +498,47 @@ test "a lesson that comes close to each of these mistakes is still read" with sc
 
     expect run_command("--reading", input: input.replace("\n", "\r\n"))
       == CommandResult { stdout: "人漢文読使\n―身三省\n書読。――論語\n" }
+  })
+}
+
+const every_guide: [u8] = embed "golden/every_guide.svg"
+
+// It has a title, a link, kana, two numbers for one character, and an arrow that's split.
+test "a page with every kind of mark and guide is drawn exactly as expected" with scenarios {
+  with_tool(() => {
+    input = """
+      title: 「学」
+      link: ―
+      text: 未三省身。
+      order: 1 4 2 3 1
+      kana: 未=(いま)ダ/ず 省=セ 身=ヲ
+      text: 勿以悪小而為之
+      order: 3 4 2 7 6 1
+      silent: 而
+
+      """
+
+    expect run_command("--height 4", input: input)
+      == CommandResult { stdout: every_guide.utf8_lossy() }
+  })
+}
+
+test "punctuation lands badly in just the ways that README.md gives as limits" with scenarios {
+  with_tool(() => {
+    input = """
+      text: 聞、「王好楽。」
+      order: 王 楽 好 聞
+      text: 「不」『知者』
+      order: 2 1 3
+      text: 読"論語"。
+      order: 2 3 1
+      text: 曰、「読”論語”也。」
+      order: 曰 論 語 読 也
+
+      """
+
+    expect run_command("--reading", input: input) == CommandResult {
+      stdout: "、「王楽好。」聞\n知「不」『者』\n\"論語読\"。\n曰、論語「読””也。」\n",
+    }
   })
 }

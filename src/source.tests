@@ -241,3 +241,84 @@ test "the symbols next to the blanks can be seen, and are accepted" {
   expect problem_in("reversal: {each("\u{27ff}", "\u{2801}", "\u{fffd}")}\ntext: 学\norder: 1")
     == "none"
 }
+
+// Mending the mistake that's reported brings out the next.
+test "of several mistakes in the settings, the same one is always reported" {
+  var lines: List<Text> = [
+    "level: 上",
+    "link: a b",
+    "reversal: c d",
+    "level: 一 (二",
+    "link: ――",
+    "reversal: 一",
+    "title: 甲",
+    "title: 乙",
+    "text: 。",
+  ]
+
+  for (reported, line, mended) in [
+    ("8: title: is given twice", 8, ""),
+    ("4: (二 has a parenthesis", 4, "level: 一 二"),
+    ("5: ―― is more than one character", 5, "link: ―"),
+    ("6: reversal: is given twice", 6, ""),
+    ("3: reversal: takes one symbol", 3, "reversal: 一"),
+    ("5: link: is given twice", 5, ""),
+    ("2: link: takes one symbol", 2, "link: ―"),
+    ("1: level: takes two or more symbols", 1, "level: 上 下"),
+    ("the symbol 一 would have two meanings", 3, ""),
+    ("9: the text has no characters", 9, "text: 学\norder: 1"),
+  ] {
+    expect problem_in(lines.join("\n")).starts_with(reported)
+    lines[line - 1] = mended
+  }
+
+  expect problem_in(lines.join("\n")) == "none"
+}
+
+test "of several mistakes in a sentence, the same one is always reported" {
+  var lines: List<Text> = [
+    "text: 学―而習",
+    "kana: 学=()",
+    "kana:",
+    "silent: 8",
+    "silent:",
+    "order: 9",
+    "order:",
+  ]
+
+  for (reported, line, mended) in [
+    ("1: 学 (1) is followed by a dash", 1, "text: 学而習"),
+    ("7: order: is given twice", 7, ""),
+    ("6: there's no character 9", 6, "order: 1"),
+    ("5: silent: is given twice", 5, ""),
+    ("4: there's no character 8", 4, "silent: 而"),
+    ("3: kana: is given twice", 3, ""),
+    ("2: the item 学=() has empty brackets", 2, "kana: 而=テ"),
+    ("2: 而 (2) is silent", 2, ""),
+    ("6: 習 (3) is neither read nor silent", 6, "order: 1 3"),
+  ] {
+    expect problem_in(lines.join("\n")).starts_with(reported)
+    lines[line - 1] = mended
+  }
+
+  expect problem_in(lines.join("\n")) == "none"
+}
+
+test "a mistake in the settings or a sentence is reported in full" {
+  for (input, reported) in [
+    (
+      "reversal: a b\nlevel: 一 (二\nlink: ――\ntext: 読書\norder: 2 1\n",
+      "2: (二 has a parenthesis, which can only go around one optional symbol in level:",
+    ),
+    (
+      "level: 一 二\nlevel: ㆒ 下\ntext: 読書\norder: 2 1\n",
+      "the symbol ㆒ would have two meanings",
+    ),
+    (
+      "text: 不入虎穴、不得虎子。\norder: 3 4 2 1 7 8 得 不\n",
+      "2: the text has 不 more than once, so give its number: 1 or 5",
+    ),
+  ] {
+    expect problem_in(input) == reported
+  }
+}
