@@ -9,6 +9,15 @@ pub data Problem { line: Int? = none, message: Text }
 
 pub fn Field.problem(self, message: Str) -> Problem { Problem { line: @line, message } }
 
+// The problem with the second field of a key that can only be given once.
+pub fn Field.given_twice(self) -> Problem { @problem("{@key.name}: is given twice") }
+
+pub fn find_once(fields: [Field], key: Key) -> Field? {
+  found = fields.filter(field => field.key == key)
+  if found.get(1) is some(second) { fail second.given_twice() }
+  found.first()
+}
+
 // Skips blank lines, and comments that begin with #.
 pub fn parse(input: [u8]) -> List<Field> {
   var fields = List<Field>(), line = 0

@@ -1,5 +1,6 @@
 // Sentences for the tests of several modules.
 import ./sentence { Character, Sentence }
+import ./source
 import ./symbols { Series, Symbol, Symbols }
 
 // `order` counts from 1, as an editor does. The characters that it leaves out are silent, and those
@@ -75,4 +76,13 @@ pub fn ample_symbols(count: Size) -> Symbols {
 pub fn texts_of(role: Str, body: Str) -> Text {
   lines = body.lines().filter(line => line.contains("class=\"{role}\""))
   lines.map(line => line.trim_suffix("</text>").cut_last('>').1 else "").join(" ")
+}
+
+// The line and the message of the mistake that's reported, or "none".
+pub fn problem_in(input: Str) -> Text {
+  _ = source.parse(input) catch e {
+    return if e.line is some(line) { "{line}: {e.message}" } else { e.message }
+  }
+
+  "none"
 }

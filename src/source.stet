@@ -1,10 +1,11 @@
 // Turns the fields of the editor's file into symbols and sentences.
 import unicode
 import ./characters
-import ./fields { Field, Key, Problem }
+import ./fields { Field, Problem, find_once }
 import ./kana
 import ./sentence { Character, Sentence }
-import ./symbols { Series, Symbol, Symbols }
+import ./settings
+import ./symbols { Symbols }
 
 // The fields before the first text are settings, which hold for the whole page.
 pub data Source { title: Text?, symbols: Symbols, entries: List<Entry> }
@@ -13,7 +14,7 @@ pub data Source { title: Text?, symbols: Symbols, entries: List<Entry> }
 pub data Entry { line: Int, sentence: Sentence }
 
 pub fn parse(input: [u8]) -> Source {
-  var settings = List<Field>(), blocks = List<List<Field>>()
+  var setting_fields = List<Field>(), blocks = List<List<Field>>()
   for field in fields.parse(input) {
     match field.key {
       :title | :reversal | :link | :level => {
@@ -21,7 +22,7 @@ pub fn parse(input: [u8]) -> Source {
           fail field.problem("{field.key.name}: has to come before the first text:")
         }
 
-        settings.push(field)
+        setting_fields.push(field)
       }
       :text => blocks.push([field])
       :order | :silent | :kana => {
@@ -37,75 +38,10 @@ pub fn parse(input: [u8]) -> Source {
   }
 
   Source {
-    title: find_once(settings, :title)?.value,
-    symbols: parse_symbols(settings),
+    title: find_once(setting_fields, :title)?.value,
+    symbols: settings.parse_symbols(setting_fields),
     entries: blocks.map(block => parse_entry(block)),
   }
-}
-
-fn find_once(block: [Field], key: Key) -> Field? {
-  found = block.filter(field => field.key == key)
-  if found.get(1) is some(second) { fail second.problem("{key.name}: is given twice") }
-  found.first()
-}
-
-fn parse_symbols(settings: [Field]) -> Symbols {
-  // This goes in the file's order, so that it's the first faulty word that's quoted.
-  for field in settings {
-    if field.key is :title { continue }
-    for word in unicode.words(field.value) { check_symbol(word, field) }
-  }
-
-  var chosen = Symbols.textbook()
-  if find_once(settings, :reversal) is some(field) { chosen.reversal = parse_symbol(field) }
-  if find_once(settings, :link) is some(field) { chosen.link = parse_symbol(field) }
-  levels = settings.filter(field => field.key == :level).map(field => parse_series(field))
-  if not levels.is_empty() { chosen.levels = levels }
-
-  if chosen.find_ambiguous() is some(symbol) {
-    fail Problem { message: "the symbol {symbol} would have two meanings" }
-  }
-
-  chosen
-}
-
-// Refuses a word that wouldn't be printed as the symbol that was meant.
-fn check_symbol(word: Str, field: Field) {
-  symbol = if field.key is :level { in_parentheses(word) else word } else { word }
-  if symbol.char_list().any(c => c is '(' | ')' | '（' | '）') {
-    fail field.problem(
-      "{word} has a parenthesis, which can only go around one optional symbol in level:"
-    )
-  }
-
-  // A longer one would lie across the column.
-  if field.key is :link and unicode.grapheme_count(word) > 1 {
-    fail field.problem("{word} is more than one character, and link: takes a single one")
-  }
-}
-
-fn parse_symbol(field: Field) -> Text {
-  [symbol] =
-    unicode.words(field.value) else fail field.problem("{field.key.name}: takes one symbol")
-  symbol
-}
-
-fn parse_series(field: Field) -> Series {
-  listed = unicode.words(field.value).map(word => {
-    inside = in_parentheses(word)
-    Symbol { text: inside else word, is_optional: inside is not none }
-  })
-
-  Series.of(listed) else fail field.problem(
-    "level: takes two or more symbols with spaces between them, and the first can't be optional"
-  )
-}
-
-// Either parenthesis may be full-width.
-fn in_parentheses(word: Str) -> Str? {
-  rest = try (word.strip_prefix("(") else word.strip_prefix("（"))
-  inside = try (rest.strip_suffix(")") else rest.strip_suffix("）"))
-  if inside.is_empty() { none } else { inside }
 }
 
 // A block is a text, and the fields that follow it.

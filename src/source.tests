@@ -1,10 +1,4 @@
-fn problem_in(input: Str) -> Text {
-  _ = parse(input) catch e {
-    return if e.line is some(line) { "{line}: {e.message}" } else { e.message }
-  }
-
-  "none"
-}
+import ./samples { problem_in }
 
 test "positions are numbers or characters, and punctuation isn't counted" {
   order = each("1 3 5 4", "学 時 之 習", "１\u{3000}時 ５ 4")
@@ -18,25 +12,6 @@ test "each text starts a sentence, and the textbook's symbols are the default" {
   source = parse("text: 読書\norder: 2 1\ntext: 一二\norder: 二 一")
   expect source.entries.map(entry => entry.sentence.order) == [[1, 0], [1, 0]]
   expect source.title is none and source.symbols == Symbols.textbook()
-}
-
-test "the editor's symbols replace the textbook's" {
-  source =
-    parse("title: 論語\nreversal: v\nlink: -\nlevel: a (b) c\nlevel: i （ii）\ntext: 学\norder: 1")
-  expect source.title == "論語"
-  expect source.symbols == Symbols {
-    reversal: "v",
-    link: "-",
-    levels: [
-      [Symbol { text: "a" }, Symbol { text: "b", is_optional: true }, Symbol { text: "c" }],
-      [Symbol { text: "i" }, Symbol { text: "ii", is_optional: true }],
-    ],
-  }
-}
-
-test "an optional symbol's parentheses needn't be the same width" {
-  expect parse("level: 上 (中） 下\ntext: 学\norder: 1").symbols.levels[0][1]
-    == Symbol { text: "中", is_optional: true }
 }
 
 test "any colon, space, parenthesis or digit may be full-width" (widened: [Bool; 64]) {
@@ -60,10 +35,6 @@ test "any colon, space, parenthesis or digit may be full-width" (widened: [Bool;
 
 fn full_width(c: Char) -> Char { Char.of(u32(Int(c) + 0xfee0)) else panic("it's ASCII") }
 
-test "empty parentheses don't make an invisible symbol" {
-  expect problem_in("level: a ()\ntext: 学\norder: 1").starts_with("1: () has a parenthesis")
-}
-
 test "a field that's missing, repeated or misplaced is reported" {
   expect problem_in("") == "there's no text: line in the input"
   expect problem_in("order: 1") == "1: order: has to follow a text:"
@@ -71,14 +42,6 @@ test "a field that's missing, repeated or misplaced is reported" {
   expect problem_in("text: 。\norder:") == "1: the text has no characters"
   expect problem_in("text: 学\norder: 1\norder: 1") == "3: order: is given twice"
   expect problem_in("text: 学\norder: 1\nlink: -") == "3: link: has to come before the first text:"
-}
-
-test "symbols that a reader couldn't use are reported" {
-  text = "\ntext: 学\norder: 1"
-  expect problem_in("reversal: a b{text}") == "1: reversal: takes one symbol"
-  expect problem_in("reversal: 一\nlink: -{text}") == "the symbol 一 would have two meanings"
-  expect problem_in("level: a b\nlevel: c (a){text}") == "the symbol a would have two meanings"
-  expect problem_in("level: {each("一二三", "(a) b", "")}{text}").starts_with("1: level: takes two")
 }
 
 test "an order that doesn't fit its text is reported" {
@@ -130,15 +93,6 @@ test "a variation selector may choose the form of a character or a symbol" {
   expect source.entries[0].sentence.characters[0].glyph == "葛{selector}"
 }
 
-test "circled numbers can be a series beside plain ones" {
-  expect problem_in("level: 1 2\nlevel: ① ②\ntext: 学\norder: 1") == "none"
-}
-
-test "a variation selector doesn't make a second series" {
-  expect problem_in("level: 一 二\nlevel: 一\u{e0100} 二\u{e0100}\ntext: 学\norder: 1")
-    == "the symbol 一\u{e0100} would have two meanings"
-}
-
 test "kana go to the character that their item names" {
   source =
     parse("text: 学而、時習之。\nkana：５＝ヲ\u{3000}学=(まな)ビテ\norder: 1 3 5 4\nsilent: 2")
@@ -174,42 +128,6 @@ test "a second reading that doesn't fit the order is reported at the order" {
     == "3: 未 (1) has to have its first reading on the way down: after only characters above it, and straight before one below it"
 }
 
-// Every word of one to four letters and parentheses.
-fn short_words() -> List<Text> {
-  var words = List<Text>(), longest: List<Text> = [""]
-  for _ in 0..4 {
-    longest = longest.flat_map(word => "a()（）".char_list().map(c => "{word}{c}"))
-    words.extend(longest)
-  }
-
-  words
-}
-
-test "a symbol is just the letters that were typed, or else its word is quoted" {
-  (key, others) = each(("reversal", ""), ("link", ""), ("level", "x"), ("level", "x (y)"))
-  for word in short_words() {
-    letters = "a".repeat(word.count("a"))
-    is_optional = key == "level"
-      and not letters.is_empty()
-      and word.replace("（", "(").replace("）", ")") == "({letters})"
-
-    supplied = parse("{key}: {others} {word}\ntext: 学\norder: 1").symbols catch problem {
-      expect (word != letters and not is_optional) or (key == "link" and letters.size > 1)
-      expect problem.line == 1 and problem.message.starts_with("{word} ")
-      continue
-    }
-
-    symbol = match key {
-      "reversal" => Symbol { text: supplied.reversal }
-      "link" => Symbol { text: supplied.link else "" }
-      else => supplied.levels[0].last() else panic("a series isn't empty")
-    }
-
-    expect symbol == Symbol { text: letters, is_optional }
-    expect word == letters or is_optional
-  }
-}
-
 // Unicode has no property for the last two, which it classes as symbols, though they're blank.
 test "a blank is refused anywhere in a file, except in a comment" {
   (blank, code) = each(("\u{200b}", "200B"), ("\u{fffc}", "FFFC"), ("\u{2800}", "2800"))
@@ -240,39 +158,6 @@ test "a blank is refused anywhere in a file, except in a comment" {
 test "the symbols next to the blanks can be seen, and are accepted" {
   expect problem_in("reversal: {each("\u{27ff}", "\u{2801}", "\u{fffd}")}\ntext: 学\norder: 1")
     == "none"
-}
-
-// Mending the mistake that's reported brings out the next.
-test "of several mistakes in the settings, the same one is always reported" {
-  var lines: List<Text> = [
-    "level: 上",
-    "link: a b",
-    "reversal: c d",
-    "level: 一 (二",
-    "link: ――",
-    "reversal: 一",
-    "title: 甲",
-    "title: 乙",
-    "text: 。",
-  ]
-
-  for (reported, line, mended) in [
-    ("8: title: is given twice", 8, ""),
-    ("4: (二 has a parenthesis", 4, "level: 一 二"),
-    ("5: ―― is more than one character", 5, "link: ―"),
-    ("6: reversal: is given twice", 6, ""),
-    ("3: reversal: takes one symbol", 3, "reversal: 一"),
-    ("5: link: is given twice", 5, ""),
-    ("2: link: takes one symbol", 2, "link: ―"),
-    ("1: level: takes two or more symbols", 1, "level: 上 下"),
-    ("the symbol 一 would have two meanings", 3, ""),
-    ("9: the text has no characters", 9, "text: 学\norder: 1"),
-  ] {
-    expect problem_in(lines.join("\n")).starts_with(reported)
-    lines[line - 1] = mended
-  }
-
-  expect problem_in(lines.join("\n")) == "none"
 }
 
 test "of several mistakes in a sentence, the same one is always reported" {
