@@ -3,6 +3,7 @@ import unicode
 import ./characters
 import ./fields { Field, Problem, find_once }
 import ./kana
+import ./positions { Positions }
 import ./sentence { Character, Sentence }
 import ./settings
 import ./symbols { Symbols }
@@ -55,14 +56,13 @@ fn parse_entry(block: [Field]) -> Entry {
 
   order_field = find_once(block, :order) else fail block[0].problem("the text has no order:")
 
-  var places = Map<Text, List<Size>>()
-  for at, character in text { places.get_or_insert(character.glyph, []).push(at) }
-  order = parse_positions(order_field, text.size, places)
+  positions = Positions(text)
+  order = positions.find_all(order_field)
   var silent = List<Size>()
-  if find_once(block, :silent) is some(field) { silent = parse_positions(field, text.size, places) }
+  if find_once(block, :silent) is some(field) { silent = positions.find_all(field) }
 
   kana_field = find_once(block, :kana)
-  if kana_field is some(field) { add_kana(edit text, field, places) }
+  if kana_field is some(field) { add_kana(edit text, field, positions) }
 
   checked = Sentence(text, order, silent) catch mistake {
     fail Problem {
@@ -79,45 +79,14 @@ fn looks_linked(character: Character) -> Bool {
   character.after.first() is some(glyph) and characters.is_dash(glyph)
 }
 
-fn add_kana(edit text: List<Character>, field: Field, places: Map<Text, List<Size>>) {
+fn add_kana(edit text: List<Character>, field: Field, positions: Positions) {
   for word in unicode.words(field.value) {
     item = kana.parse_item(word) catch e { fail field.problem("the item {word} {e.reason}") }
-    at = parse_position(item.name, field, text.size, places)
+    at = positions.find(item.name, field)
     if not text[at].kana.is_empty() {
       fail field.problem("{sentence.name(text, at)} is given a second item, {word}")
     }
 
     text[at].kana = item.kana
   }
-}
-
-fn parse_positions(field: Field, size: Size, places: Map<Text, List<Size>>) -> List<Size> {
-  unicode.words(field.value).map(word => parse_position(word, field, size, places))
-}
-
-// The word is a number, counting from 1, or a character that the text has just once.
-fn parse_position(word: Str, field: Field, size: Size, places: Map<Text, List<Size>>) -> Size {
-  if parse_number(word) is some(number) {
-    if not (1 <= number <= size) {
-      fail field.problem("there's no character {word}, as they're numbered 1 to {size}")
-    }
-
-    return Size(number - 1)
-  }
-
-  found = places.get(word)
-    else fail field.problem("{word} is neither a number nor one character of the text")
-
-  [only] = found else {
-    numbers = found.map(at => "{at + 1}").join(" or ")
-    fail field.problem("the text has {word} more than once, so give its number: {numbers}")
-  }
-
-  only
-}
-
-// Takes full-width digits too, but not 一 or ①, which may be characters of the text.
-fn parse_number(word: Str) -> Int? {
-  if not word.char_list().all(c => c is '0'..='9' | '０'..='９') { return none }
-  unicode.nfkc(word).to_int()
 }
