@@ -8,7 +8,7 @@ import ./fields { Problem }
 import ./marking { Marked }
 import ./page
 import ./source
-import ./writing
+import ./written_reading
 
 // Draws classical Chinese in vertical columns as SVG, with return marks for its Japanese reading.
 data Options {
@@ -43,7 +43,7 @@ fn render(input: [u8], output: Output) -> Text {
     }
   }
 
-  claim before writing.write_all(written) {
+  claim before written_reading.write_all(written) {
     any source.parse(bytes) returned given {
       bytes == input
         and written.size == given.entries.size
@@ -52,7 +52,7 @@ fn render(input: [u8], output: Output) -> Text {
   }
 
   claim if succeeds and output is :picture(_) { page.draw returned result }
-  claim if succeeds and output is :reading { writing.write_all returned result }
+  claim if succeeds and output is :reading { written_reading.write_all returned result }
 
   parsed = source.parse(input)
   var sentences = List<Marked>()
@@ -70,7 +70,7 @@ fn render(input: [u8], output: Output) -> Text {
 
   match output {
     :picture(format) => page.draw(parsed.title, sentences, parsed.symbols, format)
-    :reading => writing.write_all(sentences)
+    :reading => written_reading.write_all(sentences)
   }
 }
 

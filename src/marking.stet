@@ -3,7 +3,7 @@ import ./levels { fits }
 import ./marks {
   Mark, Numeral, crosses_only_by_links, follow, is_first_to_lead_back, leads_back, suit,
 }
-import ./reading {
+import ./order_terms {
   has_no_repeats, is_joined, is_late, is_target, nests, source_of, starts_word, step_of,
 }
 import ./returns { Return, Run, are_apart, are_made_by, are_nested, are_runs_of, first_of }

@@ -1,5 +1,5 @@
 // Return marks, and what they mean to a reader who knows nothing of the intended order.
-import ./reading {
+import ./order_terms {
   has_no_repeats, is_joined, is_late, is_target, nests, reached_by, source_of, starts_word, step_of,
   word_of,
 }

@@ -1,5 +1,5 @@
 // Finds where a reading order goes back up the text.
-import ./reading {
+import ./order_terms {
   is_joined, is_late, is_target, leaves_none_behind, nests, previous, reached_by, source_of,
   step_of, word_of,
 }
@@ -102,11 +102,11 @@ pub fn find(sentence: Sentence) -> List<Return> {
     } else {
       word_size = count_consecutive(order[step..])
       from = order[step - 1]
-      proof reading.reads_word(order, step, word_size)
+      proof order_terms.reads_word(order, step, word_size)
       prove skipped.has(at + word_size - 1)
       nearest = skipped.last() else panic("an unread character above the reader was skipped")
       if nearest != at + word_size - 1 {
-        proof reading.crossing_does_not_nest(order, step + word_size - 1, nearest)
+        proof order_terms.crossing_does_not_nest(order, step + word_size - 1, nearest)
         fail Crossing { from, to: at, over: nearest }
       }
 
@@ -120,7 +120,7 @@ pub fn find(sentence: Sentence) -> List<Return> {
   }
 
   // No step left an unread character behind, so no two returns cross.
-  proof reading.nests_by_steps(order)
+  proof order_terms.nests_by_steps(order)
   proof made_returns_nest(order, found)
   found
 }

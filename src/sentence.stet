@@ -1,6 +1,6 @@
 // A sentence with its reading order. Positions count its characters from 0, without punctuation.
 import ./kana { Kana }
-import ./reading { has_no_repeats, reached_by, step_of }
+import ./order_terms { has_no_repeats, reached_by, step_of }
 
 part proofs/sentence
 

@@ -86,7 +86,7 @@ proof fn due_is_last(order: [Size], done: [Int], skipped: [Int], at: Int, word: 
 
   due = order[done.size]
   last = skipped[skipped.size - 1]
-  if due < last { reading.nearest_comes_first(order, due, last) }
+  if due < last { order_terms.nearest_comes_first(order, due, last) }
 }
 
 // If the marks don't lead back, no return was due.
@@ -124,15 +124,15 @@ proof fn goes_back(marks: [Mark], order: [Size], done: [Int], skipped: [Int], at
     due_is_last(order, done, skipped, at, word)
   } else {
     // The return to `next` would then come from further down, so `word` couldn't lead to it.
-    reading.source_is_below(order, next)
-    reading.source_is_latest(order, next, order[done.size])
+    order_terms.source_is_below(order, next)
+    order_terms.source_is_latest(order, next, order[done.size])
     prove source_of(order, next) > at
     prove is_first_to_lead_back(marks, source_of(order, next), next)
   }
 
   size = word_at(marks, next).size
   word_is_in_order(marks, order, next, size)
-  reading.reads_word(order, done.size, size)
+  order_terms.reads_word(order, done.size, size)
   prove not is_joined(order, next + size)
 }
 

@@ -28,7 +28,7 @@ proof fn ends_with_word(order: [Size], step: Int, end: Int, skipped: [Size], siz
 }
 
 proof fn made_returns_nest(order: [Size], found: [Return]) {
-  require reading.has_no_repeats(order), nests(order), are_made_by(order, order.size, found)
+  require order_terms.has_no_repeats(order), nests(order), are_made_by(order, order.size, found)
   claim are_nested(found)
   claim every back in found { step_of(order, back.from) >= 0 }
 
@@ -41,12 +41,12 @@ proof fn made_returns_nest(order: [Size], found: [Return]) {
     }
   } by {
     two_returns_nest(order, found[i].to, found[j].to)
-    reading.source_is_latest(order, found[j].to, found[j - 1].to)
+    order_terms.source_is_latest(order, found[j].to, found[j - 1].to)
   }
 }
 
 proof fn two_returns_nest(order: [Size], first: Int, second: Int) {
-  require reading.has_no_repeats(order),
+  require order_terms.has_no_repeats(order),
     nests(order),
     is_target(order, first),
     is_target(order, second)
@@ -55,10 +55,10 @@ proof fn two_returns_nest(order: [Size], first: Int, second: Int) {
     or source_of(order, second) <= first
     or (second < first and source_of(order, first) < source_of(order, second))
 
-  reading.source_is_below(order, second)
-  reading.source_is_latest(order, second, first)
+  order_terms.source_is_below(order, second)
+  order_terms.source_is_latest(order, second, first)
   reached = reached_by(order, step_of(order, first))
-  if first < second < reached { reading.nearest_comes_first(order, first, second) }
+  if first < second < reached { order_terms.nearest_comes_first(order, first, second) }
 }
 
 proof fn runs_are_apart(found: [Return], chains: [Run]) {

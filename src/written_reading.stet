@@ -1,4 +1,4 @@
-// Writes a sentence's Japanese reading out as text (書き下し文).
+// Writes a sentence's Japanese reading out as text (書き下し文), for --reading.
 import ./kana { to_hiragana }
 import ./marking { Marked }
 import ./punctuation
