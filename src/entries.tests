@@ -6,7 +6,7 @@ test "positions are numbers or characters, and punctuation isn't counted" {
   [entry] =
     source.parse("text: 学而、時習之。\nsilent: 而\norder: {order}").entries else panic("one entry")
   expect entry.line == 3
-  expect entry.sentence.order == [0, 2, 4, 3] and entry.sentence.silent == [1]
+  expect entry.sentence.marked_order == [0, 2, 4, 3] and entry.sentence.silent == [1]
 }
 
 test "an order that doesn't fit its text is reported" {

@@ -18,14 +18,14 @@ pub type Marked {
   pub readonly marks: List<Mark>,  // One for each character.
   pub readonly returns: List<Return>,
 }
-  claim follow(@marks) == @sentence.order
+  claim follow(@marks) == @sentence.marked_order
   claim with_first_readings(@sentence.characters, follow(@marks)) == @sentence.readings
   claim not links_twice_read(@marks, @sentence.characters)
   claim @marks.size == @sentence.characters.size
   claim every at, mark in @marks { mark.is_silent == @sentence.silent.has(at) }
 
   // The returns, which become the arrows, are just those that the order makes.
-  claim are_made_by(@sentence.order, @sentence.order.size, @returns)
+  claim are_made_by(@sentence.marked_order, @sentence.marked_order.size, @returns)
   claim are_nested(@returns) and every back in @returns { back.from < @marks.size }
   claim every back in @returns {
     leads_back(@marks, back.from, back.to) and @marks[back.to].is_reversed == back.is_reversal
@@ -91,12 +91,12 @@ pub fn derive(sentence: Sentence, supplied: Symbols) -> Marked {
 
   // An order is only refused as crossing if no marks at all would give it.
   claim every other: List<Mark> {
-    if follow(other) == sentence.order { never fails :crossing(_) }
+    if follow(other) == sentence.marked_order { never fails :crossing(_) }
   }
 
   // It's only refused for want of a link if there's none, and no marks would give it without one.
   claim every other: List<Mark> {
-    if follow(other) == sentence.order
+    if follow(other) == sentence.marked_order
         and (supplied.link is not none or every mark in other { not mark.is_linked }) {
       never fails :no_link(_)
     }
@@ -105,7 +105,7 @@ pub fn derive(sentence: Sentence, supplied: Symbols) -> Marked {
   // It's only refused for linking a character that's read twice if any marks that gave it would.
   claim if fails :links_twice_read(at) {
     sentence.characters.get(at)?.is_read_twice() == true and every other: List<Mark> {
-      if follow(other) == sentence.order { is_in_linked_word(other, at) }
+      if follow(other) == sentence.marked_order { is_in_linked_word(other, at) }
     }
   }
 
@@ -119,7 +119,7 @@ pub fn derive(sentence: Sentence, supplied: Symbols) -> Marked {
   // There are no other grounds: an order that the marks can express is accepted.
   claim every other: List<Mark> {
     every chosen: List<Size> {
-      if follow(other) == sentence.order
+      if follow(other) == sentence.marked_order
           and not links_twice_read(other, sentence.characters)
           and (supplied.link is not none or every mark in other { not mark.is_linked })
           and returns.find(sentence) returns found
@@ -130,18 +130,20 @@ pub fn derive(sentence: Sentence, supplied: Symbols) -> Marked {
   }
 
   // The characters that a refusal names are really at fault.
-  claim if fails :crossing(crossing) { returns.is_crossing(sentence.order, crossing) }
-  claim if fails :no_link(back) { returns.is_made(sentence.order, back) and back.word_size > 1 }
+  claim if fails :crossing(crossing) { returns.is_crossing(sentence.marked_order, crossing) }
+  claim if fails :no_link(back) {
+    returns.is_made(sentence.marked_order, back) and back.word_size > 1
+  }
 
   found = returns.find(sentence) catch crossing { fail Refusal.crossing(crossing) }
   if find_twice_read_in_word(sentence.characters, found) is some(at) {
     prove every other: List<Mark> {
-      if follow(other) == sentence.order { is_in_linked_word(other, at) }
+      if follow(other) == sentence.marked_order { is_in_linked_word(other, at) }
     } by {
-      if is_joined(sentence.order, at) {
-        joined_needs_link(other, sentence.order, at)
+      if is_joined(sentence.marked_order, at) {
+        joined_needs_link(other, sentence.marked_order, at)
       } else {
-        joined_needs_link(other, sentence.order, at + 1)
+        joined_needs_link(other, sentence.marked_order, at + 1)
       }
     }
 
@@ -151,11 +153,11 @@ pub fn derive(sentence: Sentence, supplied: Symbols) -> Marked {
   if supplied.link is none and found.first_where(back => back.word_size > 1) is some(back) {
     // The reader goes back over the word's second character, which only a link allows.
     prove every other: List<Mark> {
-      if follow(other) == sentence.order {
+      if follow(other) == sentence.marked_order {
         any mark in other { mark.is_linked }
       }
     } by {
-      joined_needs_link(other, sentence.order, back.to + 1)
+      joined_needs_link(other, sentence.marked_order, back.to + 1)
     }
 
     fail Refusal.no_link(back)
@@ -167,11 +169,14 @@ pub fn derive(sentence: Sentence, supplied: Symbols) -> Marked {
   proof if levels.assign(runs, supplied.levels) returns assigned {
     has_steps(sentence)
     series_nest(marks, found, runs, supplied.levels, assigned)
-    marks_suit(marks, sentence.order, found)
+    marks_suit(marks, sentence.marked_order, found)
   }
 
   // This is proved never to happen. It's kept so that a slip shows up in the tests too.
-  if follow(marks) != sentence.order { panic("the derived marks don't give the reading order") }
+  if follow(marks) != sentence.marked_order {
+    panic("the derived marks don't give the reading order")
+  }
+
   Marked { sentence, marks, returns: found }
 }
 
@@ -203,7 +208,7 @@ fn find_twice_read_in_word(characters: [Character], found: [Return]) -> Size? {
 
 // Makes all the marks but the numerals.
 fn mark_words(sentence: Sentence, found: [Return]) -> List<Mark> {
-  proved require are_made_by(sentence.order, sentence.order.size, found)
+  proved require are_made_by(sentence.marked_order, sentence.marked_order.size, found)
   proved require every back in found { back.from < sentence.characters.size }
   claim result.size == sentence.characters.size and has_words(result, found, found.size)
   claim every at, mark in result {

@@ -146,7 +146,7 @@ test "every order of up to 7 characters is marked rightly, or can't be" {
   var supplied = ample_symbols(7)
   if not allows_compounds { supplied.link = none }
   each_sentence(each(0..=7), sentence => {
-    if can_nest(sentence.order, allows_compounds) {
+    if can_nest(sentence.marked_order, allows_compounds) {
       expect_rules_hold(sentence, derive(sentence, supplied).marks)
     } else {
       expect derive(sentence, supplied) fails Refusal.crossing(_) | Refusal.no_link(_)
@@ -163,7 +163,7 @@ test "the textbook's symbols are enough for any nested order of 7 characters" {
   set_time_limit(120s)
   supplied = Symbols { ..Symbols.textbook(), link: "-" }
   each_sentence(7, sentence => {
-    if can_nest(sentence.order, true) {
+    if can_nest(sentence.marked_order, true) {
       expect_rules_hold(sentence, derive(sentence, supplied).marks)
     }
   })

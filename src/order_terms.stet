@@ -1,5 +1,5 @@
-// Terms for claims about a reading order. A step is an index into the order, and all else is a
-// position in the text. None of this is built into the program.
+// Terms for claims about a sentence's `marked_order`. A step is an index into that order, and all
+// else is a position in the text. None of this is built into the program.
 
 // The step at which a character is read, or -1 if it never is.
 pub spec fn step_of(order: [Size], at: Int) -> Int {

@@ -66,15 +66,18 @@ pub spec fn are_nested(found: [Return]) -> Bool {
 // Lists the returns in the order that they're made.
 pub fn find(sentence: Sentence) -> List<Return> {
   claim never panics
-  claim succeeds == nests(sentence.order)
-  claim if fails crossing { is_crossing(sentence.order, crossing) }
-  claim if succeeds { are_made_by(sentence.order, sentence.order.size, result) }
+  claim succeeds == nests(sentence.marked_order)
+  claim if fails crossing { is_crossing(sentence.marked_order, crossing) }
+  claim if succeeds {
+    are_made_by(sentence.marked_order, sentence.marked_order.size, result)
+  }
+
   claim if succeeds {
     are_nested(result) and every back in result { back.from < sentence.characters.size }
   }
 
   proof has_steps(sentence)
-  order = sentence.order
+  order = sentence.marked_order
   silent = Set.of(sentence.silent)
   var found = List<Return>(), skipped = List<Size>()
   var step = 0, reached = 0, word = 0

@@ -14,17 +14,20 @@ pub data Character {
 
 pub fn Character.is_read_twice(self) -> Bool { not @kana.second_reading.is_empty() }
 
-// `readings` is the editor's order, which has a character twice if it's read twice. `order` leaves
-// out the first of those, which needs no mark, and so is what the marks and arrows have to give.
 pub type Sentence {
   pub readonly characters: List<Character>,
+
+  // The order: line, which has a character twice if it's read twice.
   pub readonly readings: List<Size>,
-  pub readonly order: List<Size>,
+
+  // What the marks and arrows have to give. It leaves out the first of a character's two readings,
+  // which needs no mark.
+  pub readonly marked_order: List<Size>,
   pub readonly silent: List<Size>,
 }
-  claim accounts_for(@characters.size, @order, @silent)
+  claim accounts_for(@characters.size, @marked_order, @silent)
   claim names_each(@characters, @readings, @silent)
-  claim with_first_readings(@characters, @order) == @readings
+  claim with_first_readings(@characters, @marked_order) == @readings
 
 // Each of these holds the position that's at fault.
 pub type Mistake =
@@ -37,10 +40,10 @@ pub type Mistake =
   | first_reading_misplaced(Size)
 
 // Every character is either read once or declared silent once, and nothing else is named.
-pub spec fn accounts_for(size: Int, order: [Size], silent: [Size]) -> Bool {
-  (every at in order { at < size })
+pub spec fn accounts_for(size: Int, marked_order: [Size], silent: [Size]) -> Bool {
+  (every at in marked_order { at < size })
     and (every at in silent { at < size })
-    and every at in 0..size { times(order, at) + times(silent, at) == 1 }
+    and every at in 0..size { times(marked_order, at) + times(silent, at) == 1 }
 }
 
 spec fn have_no_kana(characters: [Character], silent: [Size]) -> Bool {
@@ -51,14 +54,14 @@ spec fn times(positions: [Size], at: Int) -> Int { positions.count(other => othe
 
 // The same, by the step at which each character is read.
 pub proof fn has_steps(sentence: Sentence) {
-  claim has_no_repeats(sentence.order)
+  claim has_no_repeats(sentence.marked_order)
   claim every at in 0..sentence.characters.size {
-    sentence.silent.has(at) == (step_of(sentence.order, at) < 0)
+    sentence.silent.has(at) == (step_of(sentence.marked_order, at) < 0)
   }
 
-  prove every step, at in sentence.order { step_of(sentence.order, at) == step } by {
-    first = step_of(sentence.order, at)
-    if first < step { counts_both(sentence.order, first, step) }
+  prove every step, at in sentence.marked_order { step_of(sentence.marked_order, at) == step } by {
+    first = step_of(sentence.marked_order, at)
+    if first < step { counts_both(sentence.marked_order, first, step) }
   }
 }
 
@@ -69,9 +72,9 @@ proof fn counts_both(positions: [Size], first: Int, second: Int) {
 
 // What a pupil reads who goes through an order, and on the way down to each of its characters gives
 // a first reading to any that they pass with a second one printed beside it.
-pub spec fn with_first_readings(characters: [Character], order: [Size]) -> [Int] {
-  last = order.last() else return []
-  earlier = order[..order.size - 1]
+pub spec fn with_first_readings(characters: [Character], marked_order: [Size]) -> [Int] {
+  last = marked_order.last() else return []
+  earlier = marked_order[..marked_order.size - 1]
   passed = read_twice_in(characters, reached_by(earlier, earlier.size), last)
   with_first_readings(characters, earlier) + passed + [last]
 }
@@ -121,8 +124,8 @@ pub fn Sentence.new(characters: [Character], readings: [Size], silent: [Size]) -
   }
 
   check_mentions(characters, readings, silent)
-  order = without_first_readings(characters, readings)
-  Sentence { characters, readings, order, silent }
+  marked_order = without_first_readings(characters, readings)
+  Sentence { characters, readings, marked_order, silent }
 }
 
 // Leaves off the kana that a pupil is to supply. Second readings stay, since no mark says that a
@@ -173,12 +176,12 @@ fn without_first_readings(characters: [Character], readings: [Size]) -> List<Siz
       and every at in 0..characters.size { times(result, at) == min(times(readings, at), 1) }
   }
 
-  var order = List<Size>(), is_begun = List.filled(characters.size, false), reached = 0
+  var marked_order = List<Size>(), is_begun = List.filled(characters.size, false), reached = 0
   for step, at in readings {
     invariant reached == reached_by(readings, step)
     invariant every other, character in characters {
       is_begun[other] == (times(readings[..step], other) > 0)
-        and times(order, other)
+        and times(marked_order, other)
           == times(readings[..step], other) - Int(is_begun[other] and character.is_read_twice())
     }
 
@@ -187,15 +190,18 @@ fn without_first_readings(characters: [Character], readings: [Size]) -> List<Siz
       if is_first_reading(readings, done) { is_on_the_way_down(readings, done) }
     }
 
-    // A pupil who has followed `order` so far has read just what the editor has.
+    // A pupil who has followed `marked_order` so far has read just what the editor has.
     invariant if has_first_readings_in_place(readings) {
-      gives_readings(characters, order, readings, step)
+      gives_readings(characters, marked_order, readings, step)
     }
 
     proof is_first_if_new(characters, readings, step)
-    proof if has_first_readings_in_place(readings) { goes_on(characters, order, readings, step) }
+    proof if has_first_readings_in_place(readings) {
+      goes_on(characters, marked_order, readings, step)
+    }
+
     if not characters[at].is_read_twice() or is_begun[at] {
-      order.push(at)
+      marked_order.push(at)
     } else if at < reached or readings[step + 1] <= at {
       fail Mistake.first_reading_misplaced(at)
     }
@@ -204,7 +210,7 @@ fn without_first_readings(characters: [Character], readings: [Size]) -> List<Siz
     reached = max(reached, at + 1)
   }
 
-  order
+  marked_order
 }
 
 fn count_mentions(edit mentions: List<Int>, positions: [Size]) {

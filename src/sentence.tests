@@ -1,8 +1,8 @@
 fn three() -> List<Character> { ["青", "於", "藍"].map(glyph => Character { glyph }) }
 
 test "a character is either read or silent" {
-  expect Sentence(three(), [2, 0], [1]).order == [2, 0]
-  expect Sentence(three(), [], [0, 1, 2]).order.is_empty()
+  expect Sentence(three(), [2, 0], [1]).marked_order == [2, 0]
+  expect Sentence(three(), [], [0, 1, 2]).marked_order.is_empty()
 }
 
 test "an order that doesn't account for each character once is refused" {
@@ -21,8 +21,8 @@ fn twice(positions: [Size]) -> List<Character> {
 }
 
 test "the order for the marks leaves out the first readings" {
-  expect Sentence(twice([0]), [0, 2, 1, 0], []).order == [2, 1, 0]
-  expect Sentence(twice([0, 1]), [0, 1, 2, 1, 0], []).order == [2, 1, 0]
+  expect Sentence(twice([0]), [0, 2, 1, 0], []).marked_order == [2, 1, 0]
+  expect Sentence(twice([0, 1]), [0, 1, 2, 1, 0], []).marked_order == [2, 1, 0]
   expect Sentence(twice([1]), [1, 2, 1, 0], []).readings == [1, 2, 1, 0]
 }
 

@@ -3,7 +3,7 @@ import ./samples { problem_in }
 
 test "each text starts a sentence, and the textbook's symbols are the default" {
   source = parse("text: 読書\norder: 2 1\ntext: 一二\norder: 二 一")
-  expect source.entries.map(entry => entry.sentence.order) == [[1, 0], [1, 0]]
+  expect source.entries.map(entry => entry.sentence.marked_order) == [[1, 0], [1, 0]]
   expect source.title is none and source.symbols == Symbols.textbook()
 }
 

@@ -20,32 +20,33 @@ proof fn is_first_if_new(characters: [Character], readings: [Size], step: Int) {
   prove readings == readings[..step] + [at] + readings[step + 1..]
 }
 
-// Whether `order` gives the readings before this step, but for any first readings that have been
-// passed on the way down to its next character.
+// Whether `marked_order` gives the readings before this step, but for any first readings that have
+// been passed on the way down to its next character.
 spec fn gives_readings(
   characters: [Character],
-  order: [Size],
+  marked_order: [Size],
   readings: [Size],
   step: Int,
 ) -> Bool {
   require 0 <= step <= readings.size
 
-  (start, end) = (reached_by(order, order.size), reached_by(readings, step))
-  with_first_readings(characters, order) + read_twice_in(characters, start, end) == readings[..step]
+  (start, end) = (reached_by(marked_order, marked_order.size), reached_by(readings, step))
+  with_first_readings(characters, marked_order) + read_twice_in(characters, start, end)
+      == readings[..step]
     and (start == end or (start < end and step < readings.size and end <= readings[step]))
 }
 
-proof fn goes_on(characters: [Character], order: [Size], readings: [Size], step: Int) {
+proof fn goes_on(characters: [Character], marked_order: [Size], readings: [Size], step: Int) {
   require suit_kana(characters, readings), has_first_readings_in_place(readings)
-  require 0 <= step < readings.size, gives_readings(characters, order, readings, step)
+  require 0 <= step < readings.size, gives_readings(characters, marked_order, readings, step)
   claim if is_first_reading(readings, step) {
-    gives_readings(characters, order, readings, step + 1)
+    gives_readings(characters, marked_order, readings, step + 1)
   } else {
-    gives_readings(characters, order + [readings[step]], readings, step + 1)
+    gives_readings(characters, marked_order + [readings[step]], readings, step + 1)
   }
 
   at = readings[step]
-  (start, end) = (reached_by(order, order.size), reached_by(readings, step))
+  (start, end) = (reached_by(marked_order, marked_order.size), reached_by(readings, step))
   if end <= at { passes_none(characters, readings, step, start, at) }
 }
 
