@@ -6,7 +6,7 @@ import ./edition { Edition, faint, ink }
 import ./lanes
 import ./marking { Marked }
 import ./returns { Return }
-import ./typeset { Reach, Setting }
+import ./typeset { Reach, Drawing }
 
 const clearance = 5    // Guides keep this far from the characters and their kana.
 const first_lane = 16  // From where the arrows start.
@@ -15,8 +15,8 @@ const bend = 6
 const digit_width = 7
 const badge_pitch = 22  // Between the two numbers of a character that's read twice.
 
-// `settings` has one item for each of `columns`. Returns how far they reach with their guides.
-pub fn add(marked: Marked, columns: [Column], edit settings: List<Setting>) -> Reach {
+// `drawings` has one item for each of `columns`. Returns how far they reach with their guides.
+pub fn add(marked: Marked, columns: [Column], edit drawings: List<Drawing>) -> Reach {
   size = marked.marks.size
   text = typeset.reach(marked.sentence.characters)
   var numbers = List.filled(size, List<Size>())
@@ -25,10 +25,10 @@ pub fn add(marked: Marked, columns: [Column], edit settings: List<Setting>) -> R
   badge_width = max(20, number_width + 6)
   badge_x = -text.left - clearance - badge_width / 2
   for index, column in columns {
-    edit setting = settings[index]
+    edit drawing = drawings[index]
     for at in column.start..column.end {
-      setting.body.add(
-        badges(numbers[at], badge_x, setting.centers[at - column.start], badge_width)
+      drawing.body.add(
+        badges(numbers[at], badge_x, drawing.centers[at - column.start], badge_width)
       )
     }
   }
@@ -47,7 +47,7 @@ pub fn add(marked: Marked, columns: [Column], edit settings: List<Setting>) -> R
     }
 
     for spanned in column_index(columns, back.to)..=column_index(columns, back.from) {
-      arrow.draw(columns[spanned], edit settings[spanned])
+      arrow.draw(columns[spanned], edit drawings[spanned])
     }
 
     reach.right = max(reach.right, arrow.x + lane_pitch / 2)
@@ -94,28 +94,28 @@ data Arrow { back: Return, edge: Int, x: Int, color: Str, label: Size }
 
 // Draws the part that's in one column. An arrow that leaves by the top comes back in at the bottom
 // of the column before, in the same lane, with its label at both ends.
-fn Arrow.draw(self, column: Column, edit setting: Setting) {
+fn Arrow.draw(self, column: Column, edit drawing: Drawing) {
   var path = ""
   if @back.from < column.end {
-    y = setting.centers[@back.from - column.start] - end_offset
+    y = drawing.centers[@back.from - column.start] - end_offset
     path.add("M{@edge} {y}H{@x - bend}Q{@x} {y} {@x} {y - bend}")
   } else {
-    path.add("M{@x} {setting.bottom}")
-    setting.body.add(small_text("continued", "{@label}", @x, setting.bottom + 11, @color))
+    path.add("M{@x} {drawing.bottom}")
+    drawing.body.add(small_text("continued", "{@label}", @x, drawing.bottom + 11, @color))
   }
 
   var head = ""
   if @back.to >= column.start {
-    y = setting.centers[@back.to - column.start] + end_offset
+    y = drawing.centers[@back.to - column.start] + end_offset
     path.add("V{y + bend}Q{@x} {y} {@x - bend} {y}H{@edge + 5}")
     head = "M{@edge - 1} {y}l8 -4v8z"
   } else {
     path.add("V-6")
     head = "M{@x} -13l4 8h-8z"
-    setting.body.add(small_text("continued", "{@label}", @x, -23, @color))
+    drawing.body.add(small_text("continued", "{@label}", @x, -23, @color))
   }
 
-  setting.body.add("""
+  drawing.body.add("""
     <path class="arrow" d="{path}" fill="none" stroke="{@color}" stroke-width="1.6"/>
     <path d="{head}" fill="{@color}"/>
 

@@ -6,12 +6,12 @@ import ./symbols { Symbols }
 fn guided(text: Str, order: [Int], height: Height) -> List<Text> {
   marked = marking.derive(sample(text, order), Symbols.textbook())
   split = columns.split(marked.marks.size, marked.returns, height)
-  var settings = split.map(column => {
-    typeset.set_column(marked, column, Symbols.textbook(), :beginner)
+  var drawings = split.map(column => {
+    typeset.draw_column(marked, column, Symbols.textbook(), :beginner)
   })
 
-  _ = add(marked, split, edit settings)
-  settings.map(setting => setting.body.xml())
+  _ = add(marked, split, edit drawings)
+  drawings.map(drawing => drawing.body.xml())
 }
 
 test "each character has its place in the order, or a cross if it's silent" {

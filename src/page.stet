@@ -27,16 +27,17 @@ pub fn draw(title: Str?, sentences: [Marked], supplied: Symbols, format: Format)
   for full in sentences {
     marked = if format.is_exercise { full.as_exercise() } else { full }
     split = columns.split(marked.marks.size, marked.returns, format.height)
-    var settings = split.map(column => typeset.set_column(marked, column, supplied, format.edition))
+    var drawings =
+      split.map(column => typeset.draw_column(marked, column, supplied, format.edition))
     reach = match format.edition {
-      :beginner => guides.add(marked, split, edit settings)
+      :beginner => guides.add(marked, split, edit drawings)
       :marks => typeset.reach(marked.sentence.characters)
     }
 
     widest = Reach { left: max(widest.left, reach.left), right: max(widest.right, reach.right) }
-    for index, setting in settings {
+    for index, drawing in drawings {
       gap_before = if index == 0 and not strips.is_empty() { sentence_gap } else { 0 }
-      strips.push(Strip { role: "column", body: setting.body, bottom: setting.bottom, gap_before })
+      strips.push(Strip { role: "column", body: drawing.body, bottom: drawing.bottom, gap_before })
     }
   }
 

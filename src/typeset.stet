@@ -1,4 +1,4 @@
-// Sets a column of characters with their punctuation, marks and kana. The column's axis is at
+// Draws a column of characters with their punctuation, marks and kana. The column's axis is at
 // x = 0, and its first character starts at y = 0.
 import markup
 import ./columns { Column }
@@ -20,7 +20,8 @@ const kana_x = em / 2 + 10
 const gap = 30  // Between two characters there's room for two marks, as in 一レ.
 const punctuation = Style { role: "punctuation", size: em, color: ink }
 
-pub data Setting {
+// What has been drawn of one column.
+pub data Drawing {
   body: Html = "",
   centers: List<Int> = [],  // The y of each character's center.
   bottom: Int = 0,
@@ -43,29 +44,29 @@ pub fn reach(characters: [Character]) -> Reach {
   reach
 }
 
-pub fn set_column(marked: Marked, column: Column, supplied: Symbols, edition: Edition) -> Setting {
-  var setting = Setting {}
+pub fn draw_column(marked: Marked, column: Column, supplied: Symbols, edition: Edition) -> Drawing {
+  var drawing = Drawing {}
   for at in column.start..column.end {
     character = marked.sentence.characters[at]
-    for text in character.before { setting.add_punctuation(text) }
-    setting.add_character(character.glyph, edition.character_color(marked.marks[at].is_silent))
+    for text in character.before { drawing.add_punctuation(text) }
+    drawing.add_character(character.glyph, edition.character_color(marked.marks[at].is_silent))
 
-    foot = setting.bottom
-    below_marks = setting.add_marks(marked.marks[at], supplied, edition)
-    setting.add_kana(character.kana)
+    foot = drawing.bottom
+    below_marks = drawing.add_marks(marked.marks[at], supplied, edition)
+    drawing.add_kana(character.kana)
     for text in character.after {
       // A stop hangs on the right, beside the marks. Anything else has to clear them.
-      if glyphs.shape(text) is not :stop { setting.bottom = max(setting.bottom, below_marks) }
-      setting.add_punctuation(text)
+      if glyphs.shape(text) is not :stop { drawing.bottom = max(drawing.bottom, below_marks) }
+      drawing.add_punctuation(text)
     }
 
-    setting.bottom = max(foot + gap, setting.bottom + em / 4)
+    drawing.bottom = max(foot + gap, drawing.bottom + em / 4)
   }
 
-  setting
+  drawing
 }
 
-fn Setting.add_character(edit self, glyph: Str, color: Str) {
+fn Drawing.add_character(edit self, glyph: Str, color: Str) {
   center = @bottom + em / 2
   @body.add(glyphs.draw(glyph, 0, center, Style { role: "character", size: em, color }))
   @centers.push(center)
@@ -73,7 +74,7 @@ fn Setting.add_character(edit self, glyph: Str, color: Str) {
 }
 
 // Puts kana beside the last character, and moves down past any that run on below it.
-fn Setting.add_kana(edit self, kana: Kana) {
+fn Drawing.add_kana(edit self, kana: Kana) {
   top = @bottom - em
   below_furigana = @stack_kana("furigana", kana.furigana, kana_x, top)
   okurigana_top = max(below_furigana, @bottom - kana_size)
@@ -83,7 +84,7 @@ fn Setting.add_kana(edit self, kana: Kana) {
 }
 
 // Returns the y where they end.
-fn Setting.stack_kana(edit self, role: Str, text: Str, x: Int, top: Int) -> Int {
+fn Drawing.stack_kana(edit self, role: Str, text: Str, x: Int, top: Int) -> Int {
   var y = top
   for c in text.chars {
     @body.add(glyphs.draw("{c}", x, y + kana_size / 2, Style { role, size: kana_size, color: ink }))
@@ -93,7 +94,7 @@ fn Setting.stack_kana(edit self, role: Str, text: Str, x: Int, top: Int) -> Int 
   y
 }
 
-fn Setting.add_punctuation(edit self, text: Str) {
+fn Drawing.add_punctuation(edit self, text: Str) {
   (center, advance) = match glyphs.shape(text) {
     :opening => (0, em / 2)
     :stop | :closing => (em / 2, em / 2)
@@ -105,7 +106,7 @@ fn Setting.add_punctuation(edit self, text: Str) {
 }
 
 // Puts the marks in the gap below the last character, and returns the y where they end.
-fn Setting.add_marks(edit self, mark: Mark, supplied: Symbols, edition: Edition) -> Int {
+fn Drawing.add_marks(edit self, mark: Mark, supplied: Symbols, edition: Edition) -> Int {
   var y = @bottom
   for symbol in marking.printed(mark, supplied) {
     style = Style { role: "mark", size: mark_size, color: edition.mark_color(symbol.level) }

@@ -1,9 +1,9 @@
 import ./characters
 import ./sentence { Sentence }
 
-fn whole(text: Str, order: [Size]) -> Setting {
+fn whole(text: Str, order: [Size]) -> Drawing {
   marked = marking.derive(Sentence(characters.split(text), order, []), Symbols.textbook())
-  set_column(marked, Column { start: 0, end: order.size }, Symbols.textbook(), :marks)
+  draw_column(marked, Column { start: 0, end: order.size }, Symbols.textbook(), :marks)
 }
 
 test "marks and a stop fit in the gap, so rows stay level across columns" {
@@ -28,11 +28,11 @@ test "a half-width bracket is centered in the half square that it's given" {
 }
 
 // Sets 学 with the kana of this item, then any punctuation, and then 而.
-fn with_kana(item: Str, after: Str = "") -> Setting {
+fn with_kana(item: Str, after: Str = "") -> Drawing {
   var text = characters.split("学{after}而")
   text[0].kana = kana.parse_item(item).kana
   marked = marking.derive(Sentence(text, [0, 1], []), Symbols.textbook())
-  set_column(marked, Column { start: 0, end: 2 }, Symbols.textbook(), :marks)
+  draw_column(marked, Column { start: 0, end: 2 }, Symbols.textbook(), :marks)
 }
 
 test "furigana are on the right, and okurigana at the lower right" {
@@ -47,10 +47,10 @@ test "only long kana push the next character down" {
 }
 
 test "a second reading is on the left, and a long one pushes the next character down too" {
-  var setting = Setting { bottom: em }
-  setting.add_kana(Kana { second_reading: "ごとクナル" })
-  expect setting.body.xml().contains(`x="-30" y="12" font-size="14" fill="#1c1917">ご<`)
-  expect setting.bottom == 70
+  var drawing = Drawing { bottom: em }
+  drawing.add_kana(Kana { second_reading: "ごとクナル" })
+  expect drawing.body.xml().contains(`x="-30" y="12" font-size="14" fill="#1c1917">ご<`)
+  expect drawing.bottom == 70
 }
 
 test "punctuation comes below the kana" {
