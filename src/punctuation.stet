@@ -2,51 +2,51 @@
 import ./characters { is_closing, is_opening }
 import ./sentence { Character, Sentence }
 
-// A punctuation mark, and how many of the sentence's characters are above it.
-pub data Punctuation { text: Text, above: Size }
+// One sign of punctuation, and how many of the sentence's characters are above it.
+pub data Sign { text: Text, above: Size }
 
 // All the punctuation, as it comes in the text.
 pub spec fn in_text(characters: [Character]) -> [Text] {
   characters.flat_map(character => character.before + character.after)
 }
 
-// Whether the marks go down a text of this many characters.
-pub spec fn run_down(marks: [Punctuation], size: Int) -> Bool {
-  (every mark in marks { mark.above <= size }) and every later in 0..marks.size {
-    every earlier in 0..later { marks[earlier].above <= marks[later].above }
+// Whether the signs go down a text of this many characters.
+pub spec fn run_down(signs: [Sign], size: Int) -> Bool {
+  (every sign in signs { sign.above <= size }) and every later in 0..signs.size {
+    every earlier in 0..later { signs[earlier].above <= signs[later].above }
   }
 }
 
-pub fn list(characters: [Character]) -> List<Punctuation> {
-  claim result.map(mark => mark.text) == in_text(characters)
+pub fn list(characters: [Character]) -> List<Sign> {
+  claim result.map(sign => sign.text) == in_text(characters)
   claim run_down(result, characters.size)
 
-  var marks = List<Punctuation>()
+  var signs = List<Sign>()
   for at, character in characters {
-    invariant run_down(marks, at)
+    invariant run_down(signs, at)
 
-    marks.append(character.before.map(text => Punctuation { text, above: at }))
-    marks.append(character.after.map(text => Punctuation { text, above: at + 1 }))
+    signs.append(character.before.map(text => Sign { text, above: at }))
+    signs.append(character.after.map(text => Sign { text, above: at + 1 }))
   }
 
-  marks
+  signs
 }
 
-// Returns, for each of the marks, how many readings come before it.
-pub fn place(marks: [Punctuation], sentence: Sentence) -> List<Size> {
-  proved require run_down(marks, sentence.characters.size)
-  claim result.size == marks.size and every step in result { step <= sentence.readings.size }
+// Returns, for each of the signs, how many readings come before it.
+pub fn place(signs: [Sign], sentence: Sentence) -> List<Size> {
+  proved require run_down(signs, sentence.characters.size)
+  claim result.size == signs.size and every step in result { step <= sentence.readings.size }
   claim every index in 1..result.size { result[index - 1] <= result[index] }
 
   // No pair opens before the first reading inside it, or closes before the last.
-  claim every pair in pairs(marks, sentence) {
-    is_pair_in(pair, marks, sentence.readings)
+  claim every pair in pairs(signs, sentence) {
+    is_pair_in(pair, signs, sentence.readings)
       and result[pair.opening] >= pair.inside.start
       and result[pair.closing] >= pair.inside.end
   }
 
-  paired = pairs(marks, sentence)
-  var steps = before_lower_readings(marks, sentence.readings)
+  paired = pairs(signs, sentence)
+  var steps = before_lower_readings(signs, sentence.readings)
   for pair in paired {
     steps[pair.closing] = min(steps[pair.closing], pair.inside.end)
   }
@@ -64,13 +64,13 @@ pub fn place(marks: [Punctuation], sentence: Sentence) -> List<Size> {
   steps
 }
 
-// For each mark, the step at which a character below it is first read, or else the end.
-fn before_lower_readings(marks: [Punctuation], readings: [Size]) -> List<Size> {
-  claim result.size == marks.size and every step in result { step <= readings.size }
+// For each sign, the step at which a character below it is first read, or else the end.
+fn before_lower_readings(signs: [Sign], readings: [Size]) -> List<Size> {
+  claim result.size == signs.size and every step in result { step <= readings.size }
 
   var steps = List<Size>(), step = 0
-  for mark in marks {
-    while step < readings.size and readings[step] < mark.above { step += 1 }
+  for sign in signs {
+    while step < readings.size and readings[step] < sign.above { step += 1 }
     steps.push(step)
   }
 
@@ -97,55 +97,50 @@ fn join(a: Span?, b: Span?) -> Span? {
   Span { start: min(first.start, second.start), end: max(first.end, second.end) }
 }
 
-// Two brackets, by their indexes among the marks, and when the characters between them are read.
+// Two brackets, by their indexes among the signs, and when the characters between them are read.
 data Pair { opening: Size, closing: Size, inside: Span }
 
-spec fn is_pair_in(pair: Pair, marks: [Punctuation], readings: [Size]) -> Bool {
-  pair.opening < pair.closing < marks.size
-    and is_span_of(pair.inside, readings, marks[pair.opening].above, marks[pair.closing].above)
+spec fn is_pair_in(pair: Pair, signs: [Sign], readings: [Size]) -> Bool {
+  pair.opening < pair.closing < signs.size
+    and is_span_of(pair.inside, readings, signs[pair.opening].above, signs[pair.closing].above)
 }
 
 // A pair that isn't closed yet. `inside` covers what has been passed in it so far.
 data OpenPair { opening: Size, inside: Span? = none }
 
 // Each open pair covers the characters down to the next one, and the last those down to `passed`.
-spec fn reach_down_to(
-  passed: Int,
-  open: [OpenPair],
-  marks: [Punctuation],
-  readings: [Size],
-) -> Bool {
+spec fn reach_down_to(passed: Int, open: [OpenPair], signs: [Sign], readings: [Size]) -> Bool {
   pair = open.last() else return true
-  pair.opening < marks.size
-    and marks[pair.opening].above <= passed
-    and is_span_of(pair.inside, readings, marks[pair.opening].above, passed)
-    and reach_down_to(marks[pair.opening].above, open[..open.size - 1], marks, readings)
+  pair.opening < signs.size
+    and signs[pair.opening].above <= passed
+    and is_span_of(pair.inside, readings, signs[pair.opening].above, passed)
+    and reach_down_to(signs[pair.opening].above, open[..open.size - 1], signs, readings)
 }
 
 // Leaves out the pairs that have nothing read inside.
-fn pairs(marks: [Punctuation], sentence: Sentence) -> List<Pair> {
-  proved require run_down(marks, sentence.characters.size)
-  claim every pair in result { is_pair_in(pair, marks, sentence.readings) }
+fn pairs(signs: [Sign], sentence: Sentence) -> List<Pair> {
+  proved require run_down(signs, sentence.characters.size)
+  claim every pair in result { is_pair_in(pair, signs, sentence.readings) }
 
   spans = character_spans(sentence)
   var paired = List<Pair>(), open = List<OpenPair>(), passed = 0
-  for index, mark in marks {
-    invariant passed == if index == 0 { 0 } else { marks[index - 1].above }
-    invariant reach_down_to(passed, open, marks, sentence.readings)
+  for index, sign in signs {
+    invariant passed == if index == 0 { 0 } else { signs[index - 1].above }
+    invariant reach_down_to(passed, open, signs, sentence.readings)
 
     if edit open.last() is some(pair) {
-      for at in passed..mark.above {
-        invariant is_span_of(pair.inside, sentence.readings, marks[pair.opening].above, at)
+      for at in passed..sign.above {
+        invariant is_span_of(pair.inside, sentence.readings, signs[pair.opening].above, at)
 
         pair.inside = join(pair.inside, spans[at])
       }
     }
 
-    passed = mark.above
-    prove reach_down_to(passed, open, marks, sentence.readings)
-    if is_opening(mark.text) {
+    passed = sign.above
+    prove reach_down_to(passed, open, signs, sentence.readings)
+    if is_opening(sign.text) {
       open.push(OpenPair { opening: index })
-    } else if is_closing(mark.text) and open.pop() is some(pair) and pair.inside is some(inside) {
+    } else if is_closing(sign.text) and open.pop() is some(pair) and pair.inside is some(inside) {
       paired.push(Pair { opening: pair.opening, closing: index, inside })
       if edit open.last() is some(outer) { outer.inside = join(outer.inside, inside) }
     }

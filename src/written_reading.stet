@@ -18,22 +18,22 @@ spec fn texts_of(pieces: [Piece], is_punctuation: Bool) -> [Text] {
 }
 
 fn arrange(sentence: Sentence) -> List<Piece> {
-  // No reading or punctuation mark is dropped, repeated or out of its order.
+  // No reading or punctuation sign is dropped, repeated or out of its order.
   claim texts_of(result, is_punctuation: false) == spell_readings(sentence)
   claim texts_of(result, is_punctuation: true) == punctuation.in_text(sentence.characters)
 
-  marks = punctuation.list(sentence.characters)
-  steps = punctuation.place(marks, sentence)
+  signs = punctuation.list(sentence.characters)
+  steps = punctuation.place(signs, sentence)
   words = spell_readings(sentence)
-  var pieces = List<Piece>(), step = 0, mark = 0
-  while step < words.size or mark < marks.size {
+  var pieces = List<Piece>(), step = 0, sign = 0
+  while step < words.size or sign < signs.size {
     invariant 0 <= step <= words.size and texts_of(pieces, false) == words[..step]
-    invariant 0 <= mark <= marks.size
-      and texts_of(pieces, true) == marks[..mark].map(each => each.text)
+    invariant 0 <= sign <= signs.size
+      and texts_of(pieces, true) == signs[..sign].map(each => each.text)
 
-    if mark < marks.size and steps[mark] <= step {
-      pieces.push(Piece { text: marks[mark].text, is_punctuation: true })
-      mark += 1
+    if sign < signs.size and steps[sign] <= step {
+      pieces.push(Piece { text: signs[sign].text, is_punctuation: true })
+      sign += 1
     } else {
       pieces.push(Piece { text: words[step], is_punctuation: false })
       step += 1

@@ -104,13 +104,13 @@ fn model(tokens: [Token], order: [Size], spelled: [Text]) -> Text {
     if token is :close | :close_quote and unpaired.pop() is some(start) { opened_at[at] = start }
   }
 
-  // A mark is due once it would have been written if no bracket ever waited.
+  // A sign is due once it would have been written if no bracket ever waited.
   var line = "", due_above = 0
   for step, at in order {
     due_above = max(due_above, at)
-    while waiting.first() is some(mark)
-        and mark < due_above
-        and not has_to_wait(mark, opened_at, order, step) {
+    while waiting.first() is some(sign)
+        and sign < due_above
+        and not has_to_wait(sign, opened_at, order, step) {
       line.add(tokens[waiting.remove(0)].text)
     }
 
@@ -122,15 +122,15 @@ fn model(tokens: [Token], order: [Size], spelled: [Text]) -> Text {
     }
   }
 
-  line + waiting.map(mark => tokens[mark].text).join("")
+  line + waiting.map(sign => tokens[sign].text).join("")
 }
 
-// Whether the mark is a bracket that can't yet be written, just before the reading at this step.
-fn has_to_wait(mark: Size, opened_at: Map<Size, Size>, order: [Size], step: Size) -> Bool {
+// Whether the sign is a bracket that can't yet be written, just before the reading at this step.
+fn has_to_wait(sign: Size, opened_at: Map<Size, Size>, order: [Size], step: Size) -> Bool {
   opened_at.any((end, start) => {
     has_more = order[step..].any(at => start < at < end)
     has_begun = order[..step + 1].any(at => start < at < end)
-    has_more and (mark == end or (mark == start and not has_begun))
+    has_more and (sign == end or (sign == start and not has_begun))
   })
 }
 
