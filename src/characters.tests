@@ -1,3 +1,5 @@
+import ./samples { Piece }
+
 fn written(character: Character) -> Text {
   character.before.join("") + character.glyph + character.after.join("")
 }
@@ -14,15 +16,7 @@ test "spaces are dropped, and a variation selector isn't a character" {
   expect pieces(" 葛\u{e0100}\u{3000}𠮷 □") == "葛\u{e0100}/𠮷/□"
 }
 
-table Piece | text: Str {
-  first     | "学"
-  second    | "習"
-  stop      | "。"
-  open      | "「"
-  close     | "」"
-}
-
-test "nothing is lost or moved" (before: List<Piece>, after: List<Piece>) {
-  text = (before + [Piece.first] + after).map(piece => piece.text).join("")
-  expect pieces(text).replace("/", "") == text
+test "nothing but spaces is lost, and nothing is moved" (before: List<Piece>, after: List<Piece>) {
+  text = (before + [Piece.character] + after).map(piece => piece.text).join("")
+  expect pieces(text).replace("/", "") == text.replace(Piece.space.text, "")
 }

@@ -1,3 +1,5 @@
+import ./samples { short_lists }
+
 test "comments and blank lines are skipped, but counted" {
   expect parse("\u{feff}# Analects\r\n\r\n text :\t学：而 \r\norder：\u{3000}1\nsilent:") == [
     Field { line: 3, key: :text, value: "学：而" },
@@ -25,12 +27,8 @@ const line_ends: List<Char> = ['\r', '\u{b}', '\u{c}', '\u{85}', '\u{2028}', '\u
 
 test "nothing is skipped that an editor could show on a line below a comment" {
   pieces = line_ends.map(c => "{c}") + ["text: 学", " ", "\u{3000}"]
-  var comments: List<(Text, Int)> = [("#", 0)]
-  while comments.pop() is some((comment, size)) {
-    if size < 4 {
-      comments.append(pieces.map(piece => (comment + piece, size + 1)))
-    }
-
+  for chosen in short_lists(pieces, 4) {
+    comment = "#" + chosen.join("")
     var shown: List<Text> = [""]
     for c in comment.chars {
       if line_ends.has(c) { shown.push("") } else { shown[shown.size - 1].push_char(c) }

@@ -3,7 +3,7 @@ import tasks
 import server/scenarios {
   CommandResult, check_all_or_nothing, read_file, run_command, start_command, write_file,
 }
-import ./samples { texts_of }
+import ./samples { Piece, drawn_texts, short_lists, texts_of }
 
 const lesson = "title: 論語\nlink: -\nlevel: 一 二\nlevel: 上 (中) 下\n"
   + "text: 「学而時習之。」\norder: 1 時 5 4\nsilent: 2\n"
@@ -371,34 +371,16 @@ test "a dash straight after a character is a mistake, with or without link:" wit
   })
 }
 
-table Piece | text: Str {
-  character | "字"
-  space     | "\u{3000}"
-  dash      | "―"
-  stop      | "。"
-  open      | "「"
-  close     | "」"
-}
-
 // What a pupil sees down the columns, who can't tell a link from punctuation that looks the same.
 fn seen_in(picture: Str) -> Text {
-  var seen = ""
-  for line in picture.lines() {
-    if ["character", "punctuation", "link"].any(role => line.contains("class=\"{role}\"")) {
-      seen.add(line.cut_text("</text>").0.cut_last('>').1 else "")
-    }
-  }
-
-  seen
+  drawn_texts(["character", "punctuation", "link"], picture).join("")
 }
 
 // These are all read straight down, so none has a link.
 test "a short text is printed as typed, unless its characters would look linked" {
   output = Output.picture(page.Format { edition: :marks, height: 10 })
   settings = each("", "link: ―\n")
-  var texts: List<List<Piece>> = [[]]
-  while texts.pop() is some(pieces) {
-    if pieces.size < 5 { texts.append(Piece.all.map(piece => pieces + [piece])) }
+  for pieces in short_lists(Piece.all.filter(piece => piece != :other_character), 5) {
     if not pieces.has(:character) { continue }
 
     text = pieces.map(piece => piece.text).join("")

@@ -1,4 +1,4 @@
-// Sentences for the tests of several modules.
+// Inputs and helpers for the tests of several modules.
 import ./sentence { Character, Sentence }
 import ./source
 import ./symbols { Series, Symbol, Symbols }
@@ -72,11 +72,35 @@ pub fn ample_symbols(count: Size) -> Symbols {
   Symbols { reversal: "レ", levels, link: "-" }
 }
 
-// The texts that a drawing has with this class, in the order that they're drawn.
-pub fn texts_of(role: Str, body: Str) -> Text {
-  lines = body.lines().filter(line => line.contains("class=\"{role}\""))
-  lines.map(line => line.trim_suffix("</text>").cut_last('>').1 else "").join(" ")
+// Every list of up to `max_size` of these items, with repeats, from the empty one up.
+pub fn short_lists<T: Copy>(items: [T], max_size: Size) -> List<List<T>> {
+  var lists: List<List<T>> = [[]], longest: List<List<T>> = [[]]
+  for _ in 0..max_size {
+    longest = longest.flat_map(list => items.map(item => list + [item]))
+    lists.extend(longest)
+  }
+
+  lists
 }
+
+// The kinds of thing that a text is typed from.
+pub table Piece   | text: Str {
+  character       | "字"
+  other_character | "習"
+  space           | "\u{3000}"
+  dash            | "―"
+  stop            | "。"
+  open            | "「"
+  close           | "」"
+}
+
+// The texts that a drawing has with any of these classes, in the order that they're drawn.
+pub fn drawn_texts(roles: [Str], body: Str) -> List<Text> {
+  lines = body.lines().filter(line => roles.any(role => line.contains("class=\"{role}\"")))
+  lines.map(line => "{line.cut_text("</text>").0.cut_last('>').1 else ""}")
+}
+
+pub fn texts_of(role: Str, body: Str) -> Text { drawn_texts([role], body).join(" ") }
 
 // The line and the message of the mistake that's reported, or "none".
 pub fn problem_in(input: Str) -> Text {

@@ -1,4 +1,4 @@
-import ./samples { problem_in }
+import ./samples { problem_in, short_lists }
 import ./source
 
 test "the editor's symbols replace the textbook's" {
@@ -33,20 +33,11 @@ test "symbols that a reader couldn't use are reported" {
   expect problem_in("level: {each("一二三", "(a) b", "")}{text}").starts_with("1: level: takes two")
 }
 
-// Every word of one to four letters and parentheses.
-fn short_words() -> List<Text> {
-  var words = List<Text>(), longest: List<Text> = [""]
-  for _ in 0..4 {
-    longest = longest.flat_map(word => "a()（）".char_list().map(c => "{word}{c}"))
-    words.extend(longest)
-  }
-
-  words
-}
-
 test "a symbol is just the letters that were typed, or else its word is quoted" {
   (key, others) = each(("reversal", ""), ("link", ""), ("level", "x"), ("level", "x (y)"))
-  for word in short_words() {
+  for typed in short_lists(["a", "(", ")", "（", "）"], 4) {
+    if typed.is_empty() { continue }
+    word = typed.join("")
     letters = "a".repeat(word.count("a"))
     is_optional = key == "level"
       and not letters.is_empty()

@@ -1,5 +1,5 @@
 import ./characters
-import ./samples { each_sentence }
+import ./samples { each_sentence, short_lists }
 import ./source
 
 fn written(text: Str, order: Str, more: Str = "") -> Text {
@@ -81,7 +81,8 @@ test "a closing bracket pairs with the nearest opening one that's unpaired, if a
   expect written("読書「也」", "2 1", "silent: 也") == "書読「」"
 }
 
-// The rest is a model, from the tickets' words.
+// The rest is a slow model of README.md's rules for where punctuation comes in the reading. It
+// shares no code with punctuation.stet, so that one slip can't change both.
 
 table Token   | text: Str {
   plain       | "字"
@@ -170,14 +171,8 @@ fn expect_model_agrees(given: [Token], returns: Size) {
 test "every short sentence is written as the model writes it" {
   set_time_limit(120s)
   returns = each(0, 1, 9)
-  var texts: List<List<Token>> = [[]]
-  while texts.pop() is some(tokens) {
-    expect_model_agrees(tokens, returns)
-    if tokens.size == 5 { continue }
-    for token in Token.all {
-      if token is not :open_quote | :close_quote { texts.push(tokens + [token]) }
-    }
-  }
+  kinds = Token.all.filter(token => token is not :open_quote | :close_quote)
+  for tokens in short_lists(kinds, 5) { expect_model_agrees(tokens, returns) }
 }
 
 test "a long sentence is written as the model writes it" (tokens: List<Token>) {
