@@ -18,10 +18,6 @@ fn failure(exit_code: u8, message: Str) -> CommandResult {
   CommandResult { exit_code, stderr: "kaeriten: {message}\n" }
 }
 
-fn refusal(line: Int, reason: Str) -> CommandResult {
-  failure(1, "line {line}: the marks can't express this order: {reason}")
-}
-
 test "the picture is the same from a file or a pipe, printed or saved" with scenarios {
   with_tool(() => {
     picture = run_command("in").stdout
@@ -62,24 +58,43 @@ test "the picture is named by its title, if it has one" with scenarios {
   })
 }
 
-test "an order that the marks can't express is reported, and nothing is drawn" with scenarios {
+fn expect_refusal(input: Str, line: Int, reason: Str) {
+  expect_mistake(input, line, "the marks can't express this order: {reason}")
+}
+
+test "an order that the marks can't express is reported with its ground" with scenarios {
   with_tool(() => {
-    expect run_command("-o old.svg", input: "{lesson}text: 春夏秋冬\norder: 3 1 4 2") == refusal(
+    expect_refusal(
+      "{lesson}text: 春夏秋冬\norder: 3 1 4 2",
       9,
       "it returns from 秋 (3) to 春 (1) while 夏 (2) is still unread, so two returns would cross",
     )
-    expect read_file("old.svg") == "old"
-    expect run_command("", input: "text: 三省吾身\norder: 3 4 1 2")
-      == refusal(2, "it returns to 三 (1) and reads 三省 as one word, which needs a link: symbol")
-    expect run_command("--reading", input: "text: 吾日三省吾身。\norder: 1 2 5 6 3 4\n")
-      == refusal(2, "it returns to 三 (3) and reads 三省 as one word, which needs a link: symbol")
-    expect run_command("", input: "link: -\ntext: 未省身\norder: 1 3 1 2\nkana: 未=/ず")
-      == refusal(3, "未 (1) is read twice, so it can't be part of a linked word")
-    expect run_command("", input: "level: 一 二\ntext: 不為児孫買美田\norder: 3 4 2 6 7 5 1")
-      == refusal(
-        3,
-        "the way back from 田 (7) to 不 (1) needs a series of 3 symbols at level 2 or later",
-      )
+    expect_refusal(
+      "link: ―\ntext: 読書。\norder: 2 1\nkana: 読=ム 書=ヲ\n"
+        + "text: 撫而育之。\norder: 之 撫 育\nsilent: 而\nkana: 育=ス 之=ヲ\n",
+      6,
+      "it returns from 之 (4) to 撫 (1) while 育 (3) is still unread, so two returns would cross",
+    )
+    expect_refusal(
+      "text: 三省吾身\norder: 3 4 1 2",
+      2,
+      "it returns to 三 (1) and reads 三省 as one word, which needs a link: symbol",
+    )
+    expect_refusal(
+      "text: 吾日三省吾身。\norder: 1 2 5 6 3 4\n",
+      2,
+      "it returns to 三 (3) and reads 三省 as one word, which needs a link: symbol",
+    )
+    expect_refusal(
+      "link: -\ntext: 未省身\norder: 1 3 1 2\nkana: 未=/ず",
+      3,
+      "未 (1) is read twice, so it can't be part of a linked word",
+    )
+    expect_refusal(
+      "level: 一 二\ntext: 不為児孫買美田\norder: 3 4 2 6 7 5 1",
+      3,
+      "the way back from 田 (7) to 不 (1) needs a series of 3 symbols at level 2 or later",
+    )
   })
 }
 
@@ -232,33 +247,33 @@ test "a saved picture has the marks, numbers and kana of a character that's read
   })
 }
 
-test "a mistake gives no output, and is the same for the picture and the reading" with scenarios {
-  with_tool(() => {
-    options = each("", "--no-kana", "--reading", "--reading -o old.svg")
-    for (input, line, named) in [
-      ("text: 学而時習之。\norder: 1 3 5 4\nsilent: 2\nkana: 学=ビ 而=テ\n", 4, "而 (2) is silent"),
-      (
-        "text: 未知生。\norder: 3 1 2 1\nkana: 未=(いま)ダ/ず 知=ラ 生=ヲ\n",
-        2,
-        "未 (1) has to have",
-      ),
-      (
-        "text: 未知生。\norder: 1 3 2 1\nkana: 未=(いま)ダ 知=ラ 生=ヲ\n",
-        2,
-        "未 (1) is named more",
-      ),
-      (
-        "link: ―\ntext: 読書。\norder: 2 1\nkana: 読=ム 書=ヲ\n"
-          + "text: 撫而育之。\norder: 之 撫 育\nsilent: 而\nkana: 育=ス 之=ヲ\n",
-        6,
-        "would cross",
-      ),
-    ] {
-      done = run_command(options, input: input)
-      expect done == CommandResult { exit_code: 1, stderr: run_command("", input: input).stderr }
-      expect done.stderr.starts_with("kaeriten: line {line}: ") and done.stderr.contains(named)
+// The input is refused in the same words whatever is asked for, and nothing is printed or saved.
+fn expect_mistake(input: Str, line: Int, message: Str) {
+  for options in ["", "--edition marks", "--no-kana", "--reading"] {
+    for out in ["", " -o old.svg"] {
+      expect run_command(options + out, input: input) == failure(1, "line {line}: {message}")
       expect read_file("old.svg") == "old"
     }
+  }
+}
+
+test "kana that don't fit the order are a mistake" with scenarios {
+  with_tool(() => {
+    expect_mistake(
+      "text: 学而時習之。\norder: 1 3 5 4\nsilent: 2\nkana: 学=ビ 而=テ\n",
+      4,
+      "而 (2) is silent, so it can't have kana",
+    )
+    expect_mistake(
+      "text: 未知生。\norder: 3 1 2 1\nkana: 未=(いま)ダ/ず 知=ラ 生=ヲ\n",
+      2,
+      "未 (1) has to have its first reading on the way down: after only characters above it, and straight before one below it",
+    )
+    expect_mistake(
+      "text: 未知生。\norder: 1 3 2 1\nkana: 未=(いま)ダ 知=ラ 生=ヲ\n",
+      2,
+      "未 (1) is named more than once in order:, but has no second reading in kana:",
+    )
   })
 }
 
@@ -339,23 +354,22 @@ test "--no-kana doesn't change the reading" with scenarios {
   })
 }
 
-test "--no-kana still reports a mistake in a kana: line" with scenarios {
+test "a mistake in a kana: line is reported, even with --no-kana" with scenarios {
   with_tool(() => {
-    items = each("学=(まな", "学=a", "学=ブ 学=ビ", "師=ニ", "学=/ず")
-    input = "text: 学\norder: 1\nkana: {items}"
-    expect run_command("--no-kana", input: input)
-      == CommandResult { exit_code: 1, stderr: run_command("", input: input).stderr }
-  })
-}
+    (items, line, message) = each(
+      (
+        "学=(まな",
+        3,
+        "the item 学=(まな has to have only kana in its brackets, and close them with the same kind",
+      ),
+      ("学=a", 3, "the item 学=a has to have only kana as its okurigana"),
+      ("学=ブ 学=ビ", 3, "学 (1) is given a second item, 学=ビ"),
+      ("師=ニ", 3, "師 is neither a number nor one character of the text"),
+      ("学=/ず", 2, "学 (1) has a second reading in kana:, so order: has to name it just twice"),
+    )
 
-// The input is refused in the same words whatever is asked for, and nothing is printed or saved.
-fn expect_mistake(input: Str, line: Int, message: Str) {
-  for options in ["", "--edition marks", "--no-kana", "--reading"] {
-    for out in ["", " -o old.svg"] {
-      expect run_command(options + out, input: input) == failure(1, "line {line}: {message}")
-      expect read_file("old.svg") == "old"
-    }
-  }
+    expect_mistake("text: 学\norder: 1\nkana: {items}", line, message)
+  })
 }
 
 test "a dash straight after a character is a mistake, with or without link:" with scenarios {
@@ -461,7 +475,8 @@ test "a comment that hides a sentence after a line break is a mistake" with scen
   })
 }
 
-test "a lesson that comes close to each of these mistakes is still read" with scenarios {
+test "harmless dashes, parentheses, long symbols and comments aren't taken for mistakes"
+    with scenarios {
   with_tool(() => {
     input = """
       # 第一課 (草稿)――\u{2800}
