@@ -15,8 +15,7 @@ pub fn with_tool(scene: fn()) {
   scenarios.run(main, autostart: false, files: [("in", lesson), ("old.svg", "old")], scene)
 }
 
-// The marks edition, without the simulated machine, for tests that try too many inputs to start
-// one.
+// Draws the marks edition with no simulated machine, for tests that try many inputs.
 pub fn draw_marks(input: Str) -> Text {
   render(input, Output.picture(page.Format { edition: :marks, height: 10 }))
 }

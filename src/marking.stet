@@ -65,6 +65,17 @@ spec fn has_chosen_symbols(marks: [Mark], run: Run, level: Size, series: Series)
   }
 }
 
+// Whether the editor supplied a symbol for each part of a mark.
+spec fn can_print(mark: Mark, supplied: Symbols) -> Bool {
+  (supplied.link is not none or not mark.is_linked) and has_symbol(mark, supplied.levels)
+}
+
+spec fn has_symbol(mark: Mark, series: [Series]) -> Bool {
+  if mark.numeral is some(Numeral { level, place }) {
+    level < series.size and place < series[level].size
+  }
+}
+
 // Why the marks can't express an order.
 pub type Refusal =
   | crossing(returns.Crossing)
@@ -284,31 +295,6 @@ fn number_run(edit marks: List<Mark>, run: Run, level: Size, series: Series) {
 
     marks[run[step]].numeral = Numeral { level, place }
   }
-}
-
-// `level` is none for a reversal.
-pub data Printed { text: Text, level: Size? }
-
-// Whether the editor supplied a symbol for each part of a mark.
-spec fn can_print(mark: Mark, supplied: Symbols) -> Bool {
-  (supplied.link is not none or not mark.is_linked) and has_symbol(mark, supplied.levels)
-}
-
-spec fn has_symbol(mark: Mark, series: [Series]) -> Bool {
-  if mark.numeral is some(Numeral { level, place }) {
-    level < series.size and place < series[level].size
-  }
-}
-
-// The symbols that are printed below a character on its left, from the top: 一 and then レ.
-pub fn printed(mark: Mark, supplied: Symbols) -> List<Printed> {
-  var shown = List<Printed>()
-  if mark.numeral is some(Numeral { level, place }) {
-    shown.push(Printed { text: supplied.levels[level][place].text, level })
-  }
-
-  if mark.is_reversed { shown.push(Printed { text: supplied.reversal, level: none }) }
-  shown
 }
 
 // Tells the editor what's in the way, and what would help.

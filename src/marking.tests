@@ -6,7 +6,7 @@ fn notation(text: Str, order: [Int], supplied: Symbols) -> Text {
   var written = ""
   for at, mark in marked.marks {
     written.add(marked.sentence.characters[at].glyph)
-    texts = printed(mark, supplied).map(symbol => symbol.text)
+    texts = supplied.printed(mark).map(symbol => symbol.text)
     if not texts.is_empty() { written.add("[{texts.join("")}]") }
     if mark.is_linked { written.add("-") }
   }

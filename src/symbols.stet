@@ -1,5 +1,6 @@
 // The symbols that marks are printed with.
 import unicode
+import ./marks { Mark, Numeral }
 
 // An optional symbol is left out of a run that's short enough to do without it, as 中 is in 上 下.
 pub data Symbol { text: Text, is_optional: Bool = false }
@@ -27,6 +28,20 @@ pub fn Symbols.textbook() -> Symbols {
 }
 
 fn plain_series(glyphs: Str) -> Series { glyphs.char_list().map(c => Symbol { text: "{c}" }) }
+
+// `level` is none for a reversal.
+pub data Printed { text: Text, level: Size? }
+
+// The symbols that are printed below a character on its left, from the top: 一 and then レ.
+pub fn Symbols.printed(self, mark: Mark) -> List<Printed> {
+  var shown = List<Printed>()
+  if mark.numeral is some(Numeral { level, place }) {
+    shown.push(Printed { text: @levels[level][place].text, level })
+  }
+
+  if mark.is_reversed { shown.push(Printed { text: @reversal, level: none }) }
+  shown
+}
 
 // Returns a symbol that has two meanings, which a reader couldn't tell apart.
 pub fn Symbols.find_ambiguous(self) -> Text? {

@@ -108,7 +108,7 @@ fn Drawing.add_punctuation(edit self, text: Str) {
 // Puts the marks in the gap below the last character, and returns the y where they end.
 fn Drawing.add_marks(edit self, mark: Mark, supplied: Symbols, edition: Edition) -> Int {
   var y = @bottom
-  for symbol in marking.printed(mark, supplied) {
+  for symbol in supplied.printed(mark) {
     style = Style { role: "mark", size: mark_size, color: edition.mark_color(symbol.level) }
     @body.add(glyphs.draw(symbol.text, -em / 2 + 5, y + mark_size / 2 + 1, style))
     y += mark_size - 1
