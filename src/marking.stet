@@ -147,41 +147,19 @@ pub fn derive(sentence: Sentence, supplied: Symbols) -> Marked {
   }
 
   found = returns.find(sentence) catch crossing { fail Refusal.crossing(crossing) }
+  proof words_need_links(sentence.marked_order, found)
   if find_twice_read_in_word(sentence.characters, found) is some(at) {
-    prove every other: List<Mark> {
-      if follow(other) == sentence.marked_order { is_in_linked_word(other, at) }
-    } by {
-      if is_joined(sentence.marked_order, at) {
-        joined_needs_link(other, sentence.marked_order, at)
-      } else {
-        joined_needs_link(other, sentence.marked_order, at + 1)
-      }
-    }
-
     fail Refusal.links_twice_read(at)
   }
 
   if supplied.link is none and found.first_where(back => back.word_size > 1) is some(back) {
-    // The reader goes back over the word's second character, which only a link allows.
-    prove every other: List<Mark> {
-      if follow(other) == sentence.marked_order {
-        any mark in other { mark.is_linked }
-      }
-    } by {
-      joined_needs_link(other, sentence.marked_order, back.to + 1)
-    }
-
     fail Refusal.no_link(back)
   }
 
   var marks = mark_words(sentence, found)
   runs = returns.runs(found)
   add_numerals(edit marks, runs, supplied.levels)
-  proof if levels.assign(runs, supplied.levels) returns assigned {
-    has_steps(sentence)
-    series_nest(marks, found, runs, supplied.levels, assigned)
-    marks_suit(marks, sentence.marked_order, found)
-  }
+  proof derived_marks_suit(sentence, marks, found, runs, supplied.levels)
 
   // This is proved never to happen. It's kept so that a slip shows up in the tests too.
   if follow(marks) != sentence.marked_order {

@@ -84,6 +84,37 @@ spec fn has_words(marks: [Mark], found: [Return], count: Int) -> Bool {
     }
 }
 
+// What `derive` has made by its end keeps the rules of `Marked`.
+proof fn derived_marks_suit(
+  sentence: Sentence,
+  marks: [Mark],
+  found: [Return],
+  runs: [Run],
+  series: [Series],
+) {
+  spec order = sentence.marked_order
+
+  require nests(order), are_made_by(order, order.size, found), are_nested(found)
+  require are_runs_of(found, found.size, runs), are_apart(runs)
+  require marks.size == sentence.characters.size, has_words(marks, found, found.size)
+  require every at, mark in marks { mark.is_silent == sentence.silent.has(at) }
+  require levels.assign(runs, series) returns assigned
+    and are_numbered(marks, runs, runs.size, assigned)
+
+  claim suit(marks, order)
+  claim every back in found { back.is_reversal or has_own_series(marks, back) }
+  claim every back in found {
+    is_first_to_lead_back(marks, back.from, back.to)
+      and marks[back.to].is_reversed == back.is_reversal
+  }
+
+  if levels.assign(runs, series) returns assigned {
+    has_steps(sentence)
+    series_nest(marks, found, runs, series, assigned)
+    marks_suit(marks, order, found)
+  }
+}
+
 // Marks that show just an order's returns suit it, so `follow` gives that order.
 proof fn marks_suit(marks: [Mark], order: [Size], found: [Return]) {
   require has_no_repeats(order), nests(order), are_made_by(order, order.size, found)
@@ -126,6 +157,35 @@ proof fn is_in_a_word(order: [Size], found: [Return], at: Int) {
   claim any back in found { back.to < at < back.to + back.word_size }
 
   if is_joined(order, at - 1) { is_in_a_word(order, found, at - 1) }
+}
+
+// The reader goes back over a compound word's later characters, which only links allow. So any
+// marks that give the order link every such word.
+proof fn words_need_links(order: [Size], found: [Return]) {
+  require are_made_by(order, order.size, found)
+  claim every back in found {
+    every other: List<Mark> {
+      if back.word_size > 1 and crosses_only_by_links(other, order) { is_linked_word(other, back) }
+    }
+  } by {
+    word_needs_links(other, order, back)
+  }
+}
+
+spec fn is_linked_word(marks: [Mark], back: Return) -> Bool {
+  (any mark in marks { mark.is_linked })
+    and every at in back.to..back.to + back.word_size { is_in_linked_word(marks, at) }
+}
+
+proof fn word_needs_links(marks: [Mark], order: [Size], back: Return) {
+  require crosses_only_by_links(marks, order), returns.is_made(order, back)
+  require back.word_size > 1
+  claim is_linked_word(marks, back)
+
+  joined_needs_link(marks, order, back.to + 1)
+  prove every at in back.to + 1..back.to + back.word_size { is_in_linked_word(marks, at) } by {
+    joined_needs_link(marks, order, at)
+  }
 }
 
 proof fn joined_needs_link(marks: [Mark], order: [Size], at: Int) {
