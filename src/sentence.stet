@@ -52,24 +52,6 @@ spec fn have_no_kana(characters: [Character], silent: [Size]) -> Bool {
 
 spec fn times(positions: [Size], at: Int) -> Int { positions.count(other => other == at) }
 
-// The same, by the step at which each character is read.
-pub proof fn has_steps(sentence: Sentence) {
-  claim has_no_repeats(sentence.marked_order)
-  claim every at in 0..sentence.characters.size {
-    sentence.silent.has(at) == (step_of(sentence.marked_order, at) < 0)
-  }
-
-  prove every step, at in sentence.marked_order { step_of(sentence.marked_order, at) == step } by {
-    first = step_of(sentence.marked_order, at)
-    if first < step { counts_both(sentence.marked_order, first, step) }
-  }
-}
-
-proof fn counts_both(positions: [Size], first: Int, second: Int) {
-  require 0 <= first < second < positions.size, positions[first] == positions[second]
-  claim times(positions, positions[first]) >= 2
-}
-
 // What a pupil reads who goes through an order, and on the way down to each of its characters gives
 // a first reading to any that they pass with a second one printed beside it.
 pub spec fn with_first_readings(characters: [Character], marked_order: [Size]) -> [Int] {
@@ -179,27 +161,10 @@ fn without_first_readings(characters: [Character], readings: [Size]) -> List<Siz
   var marked_order = List<Size>(), is_begun = List.filled(characters.size, false), reached = 0
   for step, at in readings {
     invariant reached == reached_by(readings, step)
-    invariant every other, character in characters {
-      is_begun[other] == (times(readings[..step], other) > 0)
-        and times(marked_order, other)
-          == times(readings[..step], other) - Int(is_begun[other] and character.is_read_twice())
-    }
+    invariant has_counted(characters, readings[..step], is_begun, marked_order)
+    invariant is_in_place_so_far(characters, marked_order, readings, step)
 
-    // Each first reading so far has been on the way down.
-    invariant every done in 0..step {
-      if is_first_reading(readings, done) { is_on_the_way_down(readings, done) }
-    }
-
-    // A pupil who has followed `marked_order` so far has read just what the editor has.
-    invariant if has_first_readings_in_place(readings) {
-      gives_readings(characters, marked_order, readings, step)
-    }
-
-    proof is_first_if_new(characters, readings, step)
-    proof if has_first_readings_in_place(readings) {
-      goes_on(characters, marked_order, readings, step)
-    }
-
+    proof takes_step(characters, marked_order, readings, step)
     if not characters[at].is_read_twice() or is_begun[at] {
       marked_order.push(at)
     } else if at < reached or readings[step + 1] <= at {
