@@ -25,9 +25,15 @@ pub type Sentence {
   pub readonly marked_order: List<Size>,
   pub readonly silent: List<Size>,
 }
-  claim accounts_for(@characters.size, @marked_order, @silent)
-  claim names_each(@characters, @readings, @silent)
   claim with_first_readings(@characters, @marked_order) == @readings
+
+  // The rule for the order: line. Without it, a character could have a second reading and be read
+  // only once, or be silent and have kana.
+  claim names_each(@characters, @readings, @silent)
+
+  // The rule for the marks. The two above would let both of a character's readings be in
+  // `marked_order`, though marks can only have it read once.
+  claim accounts_for(@characters.size, @marked_order, @silent)
 
 // Each of these holds the position that's at fault.
 pub type Mistake =
@@ -39,7 +45,7 @@ pub type Mistake =
   | not_named_twice(Size)
   | first_reading_misplaced(Size)
 
-// Every character is either read once or declared silent once, and nothing else is named.
+// Every character is in the marked order once, or else silent once, and nothing else is in either.
 pub spec fn accounts_for(size: Int, marked_order: [Size], silent: [Size]) -> Bool {
   (every at in marked_order { at < size })
     and (every at in silent { at < size })
