@@ -6,6 +6,7 @@ import ./edition { Edition, faint, ink }
 import ./lanes
 import ./marking { Marked }
 import ./returns { Return }
+import ./sentence { Sentence }
 import ./typeset { Reach, Drawing }
 
 const clearance = 5    // Guides keep this far from the characters and their kana.
@@ -15,53 +16,44 @@ const bend = 6
 const digit_width = 7
 const badge_pitch = 22  // Between the two numbers of a character that's read twice.
 
-// `drawings` has one item for each of `columns`. Returns how far they reach with their guides.
-pub fn add(marked: Marked, columns: [Column], edit drawings: List<Drawing>) -> Reach {
-  size = marked.marks.size
-  text = typeset.reach(marked.sentence.characters)
-  var numbers = List.filled(size, List<Size>())
-  for step, at in marked.sentence.readings { numbers[at].push(step + 1) }
-  number_width = "{marked.sentence.readings.size}".size * digit_width
-  badge_width = max(20, number_width + 6)
-  badge_x = -text.left - clearance - badge_width / 2
+// `drawings` has one item for each of `columns`, and `text` is how far they reach so far. Returns
+// how far they reach with their guides.
+pub fn add(marked: Marked, columns: [Column], text: Reach, edit drawings: List<Drawing>) -> Reach {
+  numbering = Numbering(marked.sentence)
+  Reach {
+    left: add_badges(numbering, columns, text.left, edit drawings),
+    right: add_arrows(marked, numbering, columns, text.right, edit drawings),
+  }
+}
+
+data Numbering {
+  numbers: List<List<Size>>,  // For each character, its places in the reading, counting from 1.
+  width: Int,                 // Of the longest number.
+}
+
+fn Numbering.new(sentence: Sentence) -> Numbering {
+  var numbers = List.filled(sentence.characters.size, List<Size>())
+  for step, at in sentence.readings { numbers[at].push(step + 1) }
+  Numbering { numbers, width: "{sentence.readings.size}".size * digit_width }
+}
+
+// Puts them beyond `text_left`, and returns how far left they reach.
+fn add_badges(
+  numbering: Numbering,
+  columns: [Column],
+  text_left: Int,
+  edit drawings: List<Drawing>,
+) -> Int {
+  width = max(20, numbering.width + 6)
+  x = -text_left - clearance - width / 2
   for index, column in columns {
     edit drawing = drawings[index]
     for at in column.start..column.end {
-      drawing.body.add(
-        badges(numbers[at], badge_x, drawing.centers[at - column.start], badge_width)
-      )
+      drawing.body.add(badges(numbering.numbers[at], x, drawing.centers[at - column.start], width))
     }
   }
 
-  var reach = Reach { ..text, left: text.left + clearance + badge_width }
-  edge = text.right + clearance
-  lane_pitch = max(14, number_width + 4)
-  for index, lane in lanes.assign(marked.returns, size) {
-    back = marked.returns[index]
-    arrow = Arrow {
-      back,
-      edge,
-      x: edge + first_lane + lane * lane_pitch,
-      color: Edition.beginner.mark_color(level_of(back, marked)),
-      label: numbers[back.to].last() else panic("a return leads to a character that's read"),
-    }
-
-    for spanned in column_index(columns, back.to)..=column_index(columns, back.from) {
-      arrow.draw(columns[spanned], edit drawings[spanned])
-    }
-
-    reach.right = max(reach.right, arrow.x + lane_pitch / 2)
-  }
-
-  reach
-}
-
-fn column_index(columns: [Column], at: Size) -> Size {
-  columns.partition_point(column => column.end <= at)
-}
-
-fn level_of(back: Return, marked: Marked) -> Size? {
-  if back.is_reversal { none } else { marked.marks[back.to].numeral?.level }
+  text_left + clearance + width
 }
 
 // A silent character has a cross in place of a number.
@@ -81,11 +73,44 @@ fn badge(step: Size, x: Int, y: Int, width: Int) -> Html {
     """
 }
 
-fn small_text(role: Str, text: Str, x: Int, y: Int, color: Str) -> Html {
-  """
-    <text class="{role}" x="{x}" y="{y + 4}" font-family="sans-serif" font-size="12" fill="{color}">{text}</text>
+// Puts them beyond `text_right`, and returns how far right they reach, or that if there are none.
+fn add_arrows(
+  marked: Marked,
+  numbering: Numbering,
+  columns: [Column],
+  text_right: Int,
+  edit drawings: List<Drawing>,
+) -> Int {
+  var right = text_right
+  edge = text_right + clearance
+  lane_pitch = max(14, numbering.width + 4)
+  for index, lane in lanes.assign(marked.returns, marked.marks.size) {
+    back = marked.returns[index]
+    arrow = Arrow {
+      back,
+      edge,
+      x: edge + first_lane + lane * lane_pitch,
+      color: Edition.beginner.mark_color(level_of(back, marked)),
+      label: numbering.numbers[back.to].last()
+        else panic("a return leads to a character that's read"),
+    }
 
-    """
+    for spanned in column_index(columns, back.to)..=column_index(columns, back.from) {
+      arrow.draw(columns[spanned], edit drawings[spanned])
+    }
+
+    right = max(right, arrow.x + lane_pitch / 2)
+  }
+
+  right
+}
+
+fn column_index(columns: [Column], at: Size) -> Size {
+  columns.partition_point(column => column.end <= at)
+}
+
+fn level_of(back: Return, marked: Marked) -> Size? {
+  if back.is_reversal { none } else { marked.marks[back.to].numeral?.level }
 }
 
 // It runs out from `edge` to its lane at `x`. `label` is the number of the reading that it leads
@@ -120,4 +145,11 @@ fn Arrow.draw(self, column: Column, edit drawing: Drawing) {
     <path d="{head}" fill="{@color}"/>
 
     """)
+}
+
+fn small_text(role: Str, text: Str, x: Int, y: Int, color: Str) -> Html {
+  """
+    <text class="{role}" x="{x}" y="{y + 4}" font-family="sans-serif" font-size="12" fill="{color}">{text}</text>
+
+    """
 }

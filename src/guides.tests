@@ -10,7 +10,7 @@ fn guided(text: Str, order: [Int], height: Height) -> List<Text> {
     typeset.draw_column(marked, column, Symbols.textbook(), :beginner)
   })
 
-  _ = add(marked, split, edit drawings)
+  _ = add(marked, split, typeset.reach(marked.sentence.characters), edit drawings)
   drawings.map(drawing => drawing.body.xml())
 }
 

@@ -29,10 +29,8 @@ pub fn draw(title: Str?, sentences: [Marked], supplied: Symbols, format: Format)
     split = columns.split(marked.marks.size, marked.returns, format.height)
     var drawings =
       split.map(column => typeset.draw_column(marked, column, supplied, format.edition))
-    reach = match format.edition {
-      :beginner => guides.add(marked, split, edit drawings)
-      :marks => typeset.reach(marked.sentence.characters)
-    }
+    var reach = typeset.reach(marked.sentence.characters)
+    if format.edition is :beginner { reach = guides.add(marked, split, reach, edit drawings) }
 
     widest = Reach { left: max(widest.left, reach.left), right: max(widest.right, reach.right) }
     for index, drawing in drawings {
