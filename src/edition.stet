@@ -2,8 +2,10 @@
 
 pub type Edition = beginner | marks
 
+pub const paper = "#fffdf7"
 pub const ink = "#1c1917"
 pub const faint = "#9a938c"
+pub const badge_color = "#efe8d8"  // Behind the beginner's numbers.
 const reversal_color = "#c2361c"
 const level_colors: List<Text> = ["#1d5fb8", "#1b7f45", "#8a3bb0", "#a26206"]
 

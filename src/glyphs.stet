@@ -35,7 +35,7 @@ pub fn draw(text: Str, x: Int, y: Int, style: Style) -> Html {
   size = (style.size * 2).ceil_div(max(unicode.display_width(text), 2))
   center = y + bracket_offset(text, size)
   baseline = center + size * 38 / 100  // A Japanese font has 88% of its square above the baseline.
-  shift = size * 6 / 10
+  shift = size * 6 / 10  // This takes a stop across its square to the opposite corner.
   transform = match shape(text) {
     :upright => ""
     :stop => "translate({shift} {-shift})"

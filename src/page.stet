@@ -2,7 +2,7 @@
 import markup
 import unicode
 import ./columns { Height }
-import ./edition { Edition, ink }
+import ./edition { Edition, ink, paper }
 import ./glyphs { Style }
 import ./guides
 import ./marking { Marked }
@@ -13,6 +13,7 @@ const margin = 48
 const gutter = 32        // Between columns.
 const sentence_gap = 20  // Added to the gutter between sentences.
 const title_size = 26
+const title_gap = 6  // Between its characters.
 const fonts = "'Noto Serif CJK JP', 'Noto Serif JP', 'Hiragino Mincho ProN', 'Yu Mincho', serif"
 
 // Something tall to put on the page, drawn around x = 0 and from y = 0 to `bottom`.
@@ -33,7 +34,7 @@ pub fn draw(title: Str?, sentences: [Marked], supplied: Symbols, format: Format)
     if format.edition is :beginner { reach = guides.add(marked, split, reach, edit drawings) }
 
     widest = Reach { left: max(widest.left, reach.left), right: max(widest.right, reach.right) }
-    for index, drawing in drawings {
+    for index, drawing in take drawings {
       gap_before = if index == 0 and not strips.is_empty() { sentence_gap } else { 0 }
       strips.push(Strip { role: "column", body: drawing.body, bottom: drawing.bottom, gap_before })
     }
@@ -47,7 +48,7 @@ fn title_strip(title: Str) -> Strip {
   var strip = Strip { role: "heading", body: "", bottom: 0 }
   for glyph in unicode.graphemes(title) {
     strip.body.add(glyphs.draw(glyph, 0, strip.bottom + title_size / 2, style))
-    strip.bottom += title_size + 6
+    strip.bottom += title_size + title_gap
   }
 
   strip
@@ -71,7 +72,7 @@ fn compose(title: Str, strips: [Strip], reach: Reach) -> Html {
   """
     <svg xmlns="http://www.w3.org/2000/svg" xml:lang="ja" width="{width}" height="{height}" viewBox="0 0 {width} {height}" font-family="{fonts}" text-anchor="middle">
     <title>{title}</title>
-    <rect width="{width}" height="{height}" fill="#fffdf7"/>
+    <rect width="{width}" height="{height}" fill="{paper}"/>
     {groups}</svg>
 
     """

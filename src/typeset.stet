@@ -10,14 +10,23 @@ import ./marks { Mark }
 import ./sentence { Character }
 import ./symbols { Symbols }
 
-const em = 40
+const em = 40  // The side of a character's square.
 const mark_size = 15
 const link_size = 24
 const kana_size = 14
 
+const gap = 30          // Between two characters there's room for two marks, as in 一レ.
+const min_gap = em / 4  // Below kana or punctuation that run on past that room.
+
+// Marks are centered a little inside the character's left edge. The first is just clear of its
+// foot, and the second is closed up, so that both end within the gap.
+const mark_x = -em / 2 + 5
+const mark_drop = 1
+const mark_pitch = mark_size - 1
+
 // This far from the axis, kana clear the marks as well as the character.
 const kana_x = em / 2 + 10
-const gap = 30  // Between two characters there's room for two marks, as in 一レ.
+
 const punctuation = Style { role: "punctuation", size: em, color: ink }
 
 // What has been drawn of one column.
@@ -60,7 +69,7 @@ pub fn draw_column(marked: Marked, column: Column, supplied: Symbols, edition: E
       drawing.add_punctuation(text)
     }
 
-    drawing.bottom = max(foot + gap, drawing.bottom + em / 4)
+    drawing.bottom = max(foot + gap, drawing.bottom + min_gap)
   }
 
   drawing
@@ -110,8 +119,8 @@ fn Drawing.add_marks(edit self, mark: Mark, supplied: Symbols, edition: Edition)
   var y = @bottom
   for symbol in supplied.printed(mark) {
     style = Style { role: "mark", size: mark_size, color: edition.mark_color(symbol.level) }
-    @body.add(glyphs.draw(symbol.text, -em / 2 + 5, y + mark_size / 2 + 1, style))
-    y += mark_size - 1
+    @body.add(glyphs.draw(symbol.text, mark_x, y + mark_drop + mark_size / 2, style))
+    y += mark_pitch
   }
 
   if not mark.is_linked { return y }
