@@ -12,10 +12,13 @@ pub fn Field.problem(self, message: Str) -> Problem { Problem { line: @line, mes
 // The problem with the second field of a key that can only be given once.
 pub fn Field.given_twice(self) -> Problem { @problem("{@key.name}: is given twice") }
 
-pub fn find_once(fields: [Field], key: Key) -> Field? {
-  found = fields.filter(field => field.key == key)
-  if found.get(1) is some(second) { fail second.given_twice() }
-  found.first()
+pub fn find_once(fields: [Field], key: Key) -> read Field? {
+  first = try fields.find_where(field => field.key == key)
+  if fields[first + 1..].first_where(field => field.key == key) is some(second) {
+    fail second.given_twice()
+  }
+
+  fields[first]
 }
 
 // Skips blank lines, and comments that begin with #.

@@ -4,16 +4,23 @@ import ./fields { Field, Key, Problem }
 import ./symbols { Series, Symbol, Symbols }
 
 // A reversal:, link: or level: field, with a symbol for each of its words.
-data SymbolLine { field: Field, symbols: List<Symbol> }
+data SymbolLine { field: read Field, symbols: List<Symbol> }
 
 pub fn parse_symbols(settings: [Field]) -> Symbols {
   // All the words are read before any are counted, so the first faulty one in the file is quoted.
-  lines = settings.filter(field => field.key != :title).map(field => parse_line(field))
+  var lines = List<SymbolLine>()
+  for field in settings {
+    if field.key is not :title { lines.push(parse_line(field)) }
+  }
 
   var chosen = Symbols.textbook()
   if only_symbol(lines, :reversal) is some(reversal) { chosen.reversal = reversal }
   chosen.link = only_symbol(lines, :link)
-  levels = lines.filter(line => line.field.key == :level).map(line => line.series())
+  var levels = List<Series>()
+  for line in take lines {
+    if line.field.key is :level { levels.push(line.into_series()) }
+  }
+
   if not levels.is_empty() { chosen.levels = levels }
 
   if chosen.find_ambiguous() is some(symbol) {
@@ -61,7 +68,7 @@ fn only_symbol(lines: [SymbolLine], key: Key) -> Text? {
   symbol.text
 }
 
-fn SymbolLine.series(self) -> Series {
+fn SymbolLine.into_series(take self) -> Series {
   Series.of(@symbols) else fail @field.problem(
     "level: takes two or more symbols with spaces between them, and the first can't be optional"
   )
