@@ -79,19 +79,16 @@ expect_text err 'no such file or folder'
 expect_exit 0 "$PROGRAM" --help
 expect_text out usage
 
-# A file without kana gives the picture that it did before there were kana. The checksum is from
-# that version of the program.
-for edition in beginner marks; do
-  for height in 1 3 10; do
-    "$PROGRAM" "$(dirname "$0")/../examples/sayings.txt" --edition $edition --height $height
-  done
-done | cksum > out
-expect_text out '759736910 94930'
+# Checks an example's pictures byte for byte, in both editions and at three heights. After a change
+# that's meant to alter them, look at the new pictures, and then put in their checksum.
+expect_pictures() {
+  for edition in beginner marks; do
+    for height in 1 3 10; do
+      "$PROGRAM" "$(dirname "$0")/../examples/$1" --edition $edition --height $height
+    done
+  done | cksum > out
+  expect_text out "$2"
+}
 
-# Without --no-kana, a file with kana gives the picture that it did before there was that option.
-for edition in beginner marks; do
-  for height in 1 3 10; do
-    "$PROGRAM" "$(dirname "$0")/../examples/kana.txt" --edition $edition --height $height
-  done
-done | cksum > out
-expect_text out '3158891155 63357'
+expect_pictures sayings.txt '759736910 94930'
+expect_pictures kana.txt '3158891155 63357'
