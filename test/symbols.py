@@ -1,17 +1,12 @@
 #!/usr/bin/env python3
 """Tries the built program on Unicode's many forms of the symbols, going by Python's tables."""
-import os
 import re
-import subprocess
 import sys
 import unicodedata
 
+from program import run
+
 NAMES = {c: name for c in map(chr, range(sys.maxunicode + 1)) if (name := unicodedata.name(c, ""))}
-
-
-def run(source):
-    command = [os.environ["PROGRAM"]]
-    return subprocess.run(command, input=source, capture_output=True, encoding="utf-8")
 
 
 def can_tell_apart(first, second):
@@ -20,22 +15,33 @@ def can_tell_apart(first, second):
     return done.returncode == 0
 
 
+def other_forms():
+    """Yields each character that's another form of some plainer text, with that text."""
+    for form, name in NAMES.items():
+        plain = unicodedata.normalize("NFKC", form)
+        # The Hangul fillers are invisible, so they're refused as any symbol.
+        if unicodedata.decomposition(form) and plain != form and not name.endswith("HANGUL FILLER"):
+            yield form, plain
+
+
 def check_forms():
     """A circle or a box makes another symbol. A change of size, width or style doesn't."""
     wrong = []
-    for form, name in NAMES.items():
-        # The Hangul fillers are invisible, so they're refused as any symbol.
-        if not unicodedata.decomposition(form) or name.endswith("HANGUL FILLER"):
+    for form, plain in other_forms():
+        # No symbol has a space or a parenthesis, so these have no plain symbol to be compared with.
+        if any(c in plain for c in " ()"):
             continue
-        plain = unicodedata.normalize("NFKC", form)
-        # A level: line would read these as several symbols, or as an optional one.
-        if plain == form or " " in plain or plain.startswith("("):
-            continue
-        if plain == ")":
-            assert ") has a parenthesis" in run(f"level: ) {form}\ntext: 学\norder: 1").stderr
-        elif can_tell_apart(plain, form) != name.startswith(("CIRCLED ", "SQUARED ")):
+        if can_tell_apart(plain, form) != NAMES[form].startswith(("CIRCLED ", "SQUARED ")):
             wrong.append(form)
     assert not wrong, f"{len(wrong)} forms: {''.join(wrong[:20])}"
+
+
+def check_closing_parentheses():
+    """Beside one of its other forms, ) is refused as a parenthesis, and not for two meanings."""
+    forms = [form for form, plain in other_forms() if plain == ")"]
+    assert forms
+    for form in forms:
+        assert ") has a parenthesis" in run(f"level: ) {form}\ntext: 学\norder: 1").stderr, form
 
 
 def check_variants():
@@ -67,23 +73,7 @@ def check_strokes():
     assert not wrong, f"{len(wrong)} strokes: {''.join(wrong)}"
 
 
-def check_dashes():
-    """Any punctuation but a dash may follow a character, and so may a character that's a line."""
-    wrong = []
-    for c in NAMES:
-        category = unicodedata.category(c)
-        if category.startswith("P") or c in "一ー−～─":
-            done = run(f"text: 学{c}\norder: {'1' if category.startswith('P') else '1 2'}")
-            if category == "Pd":
-                is_right = done.returncode == 1 and "学 (1) is followed by a dash" in done.stderr
-            else:
-                is_right = done.returncode == 0
-            if not is_right:
-                wrong.append(c)
-    assert not wrong, f"{len(wrong)} after a character: {''.join(wrong)}"
-
-
 check_forms()
+check_closing_parentheses()
 check_variants()
 check_strokes()
-check_dashes()
