@@ -3,6 +3,20 @@ import server/scenarios { CommandResult, read_file, run_command }
 import ../main { draw_marks, with_kana, with_tool }
 import ../samples { Piece, drawn_texts, short_lists, texts_of }
 
+test "README.md's first lesson has the marks, numbers, kana and reading that it shows"
+    with scenarios {
+  with_tool(() => {
+    input = "text: 不入虎穴。\norder: 虎 穴 入 不\nkana: 不=[ず] 入=(い)ラ 穴=ニ\n"
+    picture = run_command("", input: input).stdout
+    expect drawn_texts(["character", "mark"], picture).join(" ") == "不 レ 入 二 虎 穴 一"
+    expect texts_of("number", picture) == "4 3 1 2"
+    expect drawn_texts(["character", "furigana", "okurigana"], picture).join("")
+      == "不ず入いラ虎穴ニ"
+    expect picture.count(`class="arrow"`) == 2
+    expect run_command("--reading", input: input) == CommandResult { stdout: "虎穴に入らず。\n" }
+  })
+}
+
 test "only the beginner's edition, which is the default, has guides" with scenarios {
   with_tool(() => {
     beginner = run_command("in --edition beginner").stdout
