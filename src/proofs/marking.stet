@@ -182,7 +182,6 @@ proof fn word_needs_links(marks: [Mark], order: [Size], back: Return) {
   require back.word_size > 1
   claim is_linked_word(marks, back)
 
-  joined_needs_link(marks, order, back.to + 1)
   prove every at in back.to + 1..back.to + back.word_size { is_in_linked_word(marks, at) } by {
     joined_needs_link(marks, order, at)
   }

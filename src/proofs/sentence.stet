@@ -87,23 +87,16 @@ spec fn is_in_place_so_far(
       or gives_readings(characters, marked_order, readings, step))
 }
 
-// What one turn of the loop in `without_first_readings` needs.
+// Each turn of the loop in `without_first_readings` keeps `is_in_place_so_far` true.
 proof fn takes_step(characters: [Character], marked_order: [Size], readings: [Size], step: Int) {
-  spec at = readings[step]
-
   require suit_kana(characters, readings), 0 <= step < readings.size
   require is_in_place_so_far(characters, marked_order, readings, step)
-
-  claim is_first_reading(readings, step)
-    == (characters[at].is_read_twice() and times(readings[..step], at) == 0)
-
   claim if not is_first_reading(readings, step) {
-    is_in_place_so_far(characters, marked_order + [at], readings, step + 1)
+    is_in_place_so_far(characters, marked_order + [readings[step]], readings, step + 1)
   } else if is_on_the_way_down(readings, step) {
     is_in_place_so_far(characters, marked_order, readings, step + 1)
   }
 
-  is_first_if_new(characters, readings, step)
   if has_first_readings_in_place(readings) { goes_on(characters, marked_order, readings, step) }
 }
 
